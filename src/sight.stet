@@ -1,0 +1,94 @@
+// Sight lines over the terrain. They use whole numbers, so that they can be proved exact.
+//
+// A line advances in steps, each of which takes it to the next row or column of cells. There it
+// passes between two neighboring cells, and the ground slopes evenly from one to the other.
+import ./terrain { Cell, Terrain, cell_at, columns, max_height }
+
+// Positions are in these fractions of a cell, and heights in these fractions of a meter.
+pub const scale = 256
+
+// The surveyor's solar panel and antenna are this many meters above the ground.
+const mast_height = 2
+
+pub type Stride = Int where -scale <= it <= scale
+pub type Rise = Int where -1_000_000 <= it <= 1_000_000
+
+// How far a line moves and climbs in one step.
+pub data Direction { dx: Stride, dy: Stride, rise: Rise }
+  where dx.abs() == scale or dy.abs() == scale
+
+// The bearing is clockwise from north, and the elevation above level. Both are in degrees.
+pub fn Direction.toward(bearing: F64, elevation: F64) -> Direction {
+  east = bearing.to_radians().sin()
+  south = -bearing.to_radians().cos()
+  step_km = 1.0 / max(east.abs(), south.abs())
+  Direction {
+    dx: scaled(east * step_km),
+    dy: scaled(south * step_km),
+    rise: scaled(elevation.to_radians().tan() * step_km * 1000.0),
+  }
+}
+
+fn scaled(amount: F64) -> Int {
+  (amount * F64(scale)).round().to_int() else panic("an angle isn't finite")
+}
+
+// Whether something in the sky can be seen from a cell.
+pub fn is_in_view(ground: Terrain, from: Cell, direction: Direction) -> Bool {
+  // It's hidden exactly when ground, however far away, stands above the line.
+  claim result == every step: Int { step < 1 or not stands_above(ground, from, direction, step) }
+
+  eye = ground.at(from) + mast_height
+  for step in 1..columns {
+    invariant every done in 1..step { not stands_above(ground, from, direction, done) }
+
+    prove is_blocked(ground, from, eye, direction, step)
+      == stands_above(ground, from, direction, step)
+    if is_blocked(ground, from, eye, direction, step) { return false }
+  }
+
+  true
+}
+
+spec fn stands_above(ground: Terrain, from: Cell, direction: Direction, step: Int) -> Bool {
+  x = from.x * 256 + step * direction.dx
+  y = from.y * 256 + step * direction.dy
+  line = (ground.heights[from.y * 60 + from.x] + 2) * 256 + step * direction.rise
+  0 <= x <= 59 * 256 and 0 <= y <= 39 * 256 and surface(ground, x, y) > line
+}
+
+// The ground's height at a point that's on a row or a column of cells.
+spec fn surface(ground: Terrain, x: Int, y: Int) -> Int {
+  at = y / 256 * 60 + x / 256
+  here = ground.heights.get(at) else 0
+  if x % 256 != 0 {
+    return here * (256 - x % 256) + (ground.heights.get(at + 1) else 0) * (x % 256)
+  }
+
+  if y % 256 != 0 {
+    return here * (256 - y % 256) + (ground.heights.get(at + 60) else 0) * (y % 256)
+  }
+
+  here * 256
+}
+
+type Step = Int where 1 <= it < columns
+
+// `eye` is the height in meters that the line starts at. Outside the survey area the ground falls
+// away, and blocks nothing.
+fn is_blocked(ground: Terrain, from: Cell, eye: Int, direction: Direction, step: Step) -> Bool {
+  x = from.x * scale + step * direction.dx
+  y = from.y * scale + step * direction.dy
+  before = cell_at(x.floor_div(scale), y.floor_div(scale)) else return false
+  after = cell_at(x.ceil_div(scale), y.ceil_div(scale)) else return false
+  share = max(x % scale, y % scale)  // One of the two is 0.
+  height = ground.at(before) * (scale - share) + ground.at(after) * share
+  height > eye * scale + step * direction.rise
+}
+
+// Nothing ever hides the sky from the highest ground.
+pub proof fn summit_sees_all(ground: Terrain, summit: Cell, direction: Direction) {
+  require ground.at(summit) == max_height and direction.rise >= 0
+
+  claim is_in_view(ground, summit, direction)
+}
