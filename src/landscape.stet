@@ -7,7 +7,7 @@ const deep_crater_count = 5
 const small_crater_count = 14
 
 // The hills rise and fall around this height, in meters.
-const plain_height = 1250.0
+const plain_height = 1320.0
 
 pub data Landscape {
   ground: Terrain,
@@ -30,7 +30,7 @@ pub fn generate(edit rng: Rng) -> Landscape {
 
   var ground = Terrain.level(0)
   for i, cell in cells {
-    relief = 300.0 * hills[i] + 330.0 * (0.4 - ridges[i].abs()) + 45.0 * rubble[i]
+    relief = 340.0 * hills[i] + 480.0 * (0.4 - ridges[i].abs()) + 45.0 * rubble[i]
     cratered = plain_height + relief + craters.sum(crater => crater.relief_at(cell))
     peak_share = (-cell.distance(summit) / 3.5).exp()
     height = mix(cratered, F64(max_height), peak_share)

@@ -1,6 +1,8 @@
 // Draws the ground from above. A cell is two characters wide, so that it looks square.
 import extra/tui { Frame, Style }
-import ./terrain { Cell, Terrain, cell_at, columns, max_height, rows }
+import ./palette
+import ./sky { Body, Turn }
+import ./terrain { Cell, Terrain, cell_at, columns, rows }
 
 // The part of the survey area that's on the screen, in cells.
 type Window { left: Int, top: Int, width: Int, height: Int }
@@ -25,13 +27,15 @@ fn Window.put(self, edit frame: Frame, cell: Cell, glyphs: Str, style: Style) {
   frame.put(2 * (cell.x - @left), cell.y - @top, glyphs, style)
 }
 
-pub fn draw(edit frame: Frame, ground: Terrain, position: Cell) {
+pub fn draw(edit frame: Frame, ground: Terrain, position: Cell, turn: Turn) {
   window = Window.around(position, frame)
   for y in window.top..window.top + window.height {
     for x in window.left..window.left + window.width {
       cell = cell_at(x, y) else continue
-      gray = u8(ground.at(cell) * 255 / max_height)
-      window.put(edit frame, cell, "  ", Style { background: :rgb(gray, gray, gray) })
+      has_sun = Body.sun.is_in_view(ground, cell, turn)
+      has_earth = Body.earth.is_in_view(ground, cell, turn)
+      tile = palette.ground(has_sun, has_earth, ground.at(cell))
+      window.put(edit frame, cell, tile.glyphs, tile.style)
     }
   }
 

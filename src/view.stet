@@ -7,9 +7,10 @@ import ./terrain { Heading }
 
 // This runs again after every key, so the state changes only inside a handler.
 pub fn show(edit app: App) {
-  ui.canvas((edit frame) => map_view.draw(edit frame, app.ground, app.position))
+  ui.canvas((edit frame) => map_view.draw(edit frame, app.ground, app.position, app.turn))
   ui.label("Height {app.ground.at(app.position)} m")
   if pressed_heading() is some(heading) { app.walk(heading) }
+  if ui.is_pressed(:char(' ')) { app.rest() }
   if ui.is_pressed(:char('q')) { ui.quit() }
 }
 

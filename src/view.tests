@@ -15,3 +15,9 @@ test "arrows and letters both walk" {
   expect press(edit state, "{up}kl").contains("@")
   expect state.position == terrain.Cell { x: start.x + 1, y: start.y - 2 }
 }
+
+test "shadows move while she rests" {
+  var state = App.new(1)
+  before = press(edit state, "")
+  expect press(edit state, "    ") != before and state.turn == 4
+}

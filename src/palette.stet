@@ -1,0 +1,38 @@
+// How ground looks in each kind of light. The glyphs repeat what the colors say, for terminals and
+// players that can't tell colors apart.
+import extra/tui { Color, Style }
+import ./terrain { Height, max_height }
+
+pub data Tile { glyphs: Text, style: Style }
+
+type Rgb = (Int, Int, Int)
+
+// Each kind of light has a color for the lowest ground, and one for the highest.
+table tints(has_sun: Bool, has_earth: Bool) -> (Rgb, Rgb) {
+  true  | true  => ((120, 118, 112), (255, 253, 240))
+  true  | false => ((125, 85, 25), (255, 205, 110))
+  false | true  => ((12, 28, 70), (70, 115, 195))
+  false | false => ((0, 0, 4), (66, 62, 76))
+}
+
+pub fn ground(has_sun: Bool, has_earth: Bool, height: Height) -> Tile {
+  (low, high) = tints(has_sun, has_earth)
+
+  // Most ground is in the upper half of the range, so that half gets most of the contrast.
+  shade = mix(low, high, height * height * 100 / (max_height * max_height))
+  ink = if has_sun { mix(shade, (0, 0, 0), 25) } else { mix(shade, (255, 255, 255), 25) }
+  Tile {
+    glyphs: "{if has_sun { "." } else { " " }}{if has_earth { "'" } else { " " }}",
+    style: Style { color: color(ink), background: color(shade) },
+  }
+}
+
+fn mix(from: Rgb, to: Rgb, percent: Int) -> Rgb {
+  (
+    from.0 + (to.0 - from.0) * percent / 100,
+    from.1 + (to.1 - from.1) * percent / 100,
+    from.2 + (to.2 - from.2) * percent / 100,
+  )
+}
+
+fn color(rgb: Rgb) -> Color { :rgb(u8(rgb.0), u8(rgb.1), u8(rgb.2)) }
