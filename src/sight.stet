@@ -2,7 +2,7 @@
 //
 // A line advances in steps, each of which takes it to the next row or column of cells. There it
 // passes between two neighboring cells, and the ground slopes evenly from one to the other.
-import ./terrain { Cell, Terrain, cell_at, columns, max_height }
+import ./terrain { Cell, Height, Terrain, cell_at, cell_count, columns, max_height }
 
 // Positions are in these fractions of a cell, and heights in these fractions of a meter.
 pub const scale = 256
@@ -50,6 +50,25 @@ pub fn is_in_view(ground: Terrain, from: Cell, direction: Direction) -> Bool {
   true
 }
 
+// Whether the ground at `to` can be seen from `lift` meters above `from`.
+pub fn can_see(ground: Terrain, from: Cell, lift: Height, to: Cell) -> Bool {
+  steps = max((to.x - from.x).abs(), (to.y - from.y).abs())
+  if steps == 0 { return true }
+
+  eye = ground.at(from) + lift
+  direction = Direction {
+    dx: (to.x - from.x) * scale / steps,
+    dy: (to.y - from.y) * scale / steps,
+    rise: (ground.at(to) - eye) * scale / steps,
+  }
+
+  for step in 1..steps {
+    if is_blocked(ground, from, eye, direction, step) { return false }
+  }
+
+  true
+}
+
 spec fn stands_above(ground: Terrain, from: Cell, direction: Direction, step: Int) -> Bool {
   x = from.x * 256 + step * direction.dx
   y = from.y * 256 + step * direction.dy
@@ -91,4 +110,12 @@ pub proof fn summit_sees_all(ground: Terrain, summit: Cell, direction: Direction
   require ground.at(summit) == max_height and direction.rise >= 0
 
   claim is_in_view(ground, summit, direction)
+}
+
+// What can be seen from a cell can still be seen if the ground around it is lowered.
+pub proof fn lowering_hides_nothing(low: Terrain, high: Terrain, from: Cell, direction: Direction) {
+  require low.at(from) == high.at(from)
+  require every i in 0..cell_count { low.heights[i] <= high.heights[i] }
+
+  claim if is_in_view(high, from, direction) { is_in_view(low, from, direction) }
 }
