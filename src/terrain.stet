@@ -28,6 +28,11 @@ pub fn Cell.index(self) -> Size { @y * columns + @x }
 
 pub fn Cell.neighbor(self, heading: Heading) -> Cell? { cell_at(@x + heading.dx, @y + heading.dy) }
 
+// Whether there are at least `margin` cells between this one and every edge.
+pub fn Cell.is_inland(self, margin: Size) -> Bool {
+  margin <= @x < columns - margin and margin <= @y < rows - margin
+}
+
 pub fn Cell.distance(self, other: Cell) -> F64 {
   F64((@x - other.x).pow(2) + (@y - other.y).pow(2)).sqrt()
 }
