@@ -1,20 +1,17 @@
 // The state of the interface, and what the player can do to it.
-import random
-import ./landscape
-import ./sky { Turn }
-import ./terrain { Cell, Heading, Terrain }
+import ./expedition { Action, Expedition }
 
-pub data App { ground: Terrain, position: Cell, turn: Turn = 0 }
+pub type Dialog = rescued
 
-pub fn App.new(seed: u32) -> App {
-  var rng = random.new(seed)
-  land = landscape.generate(edit rng)
-  App { ground: land.ground, position: land.summit }
+pub data App {
+  trek: Expedition,
+  // What came of the last key.
+  message: Text = "",
+  dialog: Dialog? = none,
 }
 
-pub fn App.walk(edit self, heading: Heading) {
-  @position = @position.neighbor(heading) else return
-  @rest()
+pub fn App.act(edit self, action: Action) {
+  @message.clear()
+  outcome = @trek.act(action) catch refusal { return @message.add(refusal.message) }
+  if outcome == :rescued { @dialog = :rescued }
 }
-
-pub fn App.rest(edit self) { @turn += 1 }

@@ -7,7 +7,9 @@ import screen_io { ScreenIo }
 import terminal
 import extra/term_ui as ui
 import ./app { App }
+import ./expedition { Expedition }
 import ./view
+import ./world
 
 // Trek across the Moon's polar hills.
 data Options {
@@ -34,7 +36,8 @@ fn run_on_screen(edit app: App) -> ui.Ending {
 
 fn main() -> u8 {
   options = cli.read<Options>("sunlight") catch e { return cli.report(e) }
-  var app = App.new(options.seed else u32(Random.below(1_000_000)))
+  seed = options.seed else u32(Random.below(1_000_000))
+  var app = App { trek: Expedition.new(world.generate(seed)) }
   ending = run_on_screen(edit app) catch e {
     return io.report(1, "sunlight: can't use the terminal: {e}")
   }

@@ -16,7 +16,7 @@ test "q quits, and the terminal is put back" {
   Stdin.after(1s, "l")
   Stdin.after(2s, "q")
   expect main() == 0 and Terminal.mode is :normal
-  expect Stdout.out.contains("Height")
+  expect Stdout.out.contains("Suit")
 }
 
 test "Ctrl-C isn't a success" {

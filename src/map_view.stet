@@ -1,8 +1,9 @@
 // Draws the ground from above. A cell is two characters wide, so that it looks square.
-import extra/tui { Frame, Style }
-import ./palette
-import ./sky { Body, Turn }
-import ./terrain { Cell, Terrain, cell_at, columns, rows }
+import extra/tui { Frame }
+import ./expedition { Expedition }
+import ./palette { Tile }
+import ./sky { Body }
+import ./terrain { Cell, cell_at, columns, rows }
 
 // The part of the survey area that's on the screen, in cells.
 type Window { left: Int, top: Int, width: Int, height: Int }
@@ -23,21 +24,26 @@ fn first_shown(focus: Int, shown: Int, total: Int) -> Int {
   if shown >= total { (total - shown) / 2 } else { (focus - shown / 2).clamp(0, total - shown) }
 }
 
-fn Window.put(self, edit frame: Frame, cell: Cell, glyphs: Str, style: Style) {
-  frame.put(2 * (cell.x - @left), cell.y - @top, glyphs, style)
+fn Window.put(self, edit frame: Frame, cell: Cell, tile: Tile) {
+  frame.put(2 * (cell.x - @left), cell.y - @top, tile.glyphs, tile.style)
 }
 
-pub fn draw(edit frame: Frame, ground: Terrain, position: Cell, turn: Turn) {
-  window = Window.around(position, frame)
+pub fn draw(edit frame: Frame, trek: Expedition) {
+  window = Window.around(trek.position, frame)
   for y in window.top..window.top + window.height {
     for x in window.left..window.left + window.width {
-      cell = cell_at(x, y) else continue
-      has_sun = Body.sun.is_in_view(ground, cell, turn)
-      has_earth = Body.earth.is_in_view(ground, cell, turn)
-      tile = palette.ground(has_sun, has_earth, ground.at(cell))
-      window.put(edit frame, cell, tile.glyphs, tile.style)
+      if cell_at(x, y) is some(cell) { window.put(edit frame, cell, live_tile(trek, cell)) }
     }
   }
 
-  window.put(edit frame, position, "@ ", Style { color: :white, background: :red, bold: true })
+  window.put(edit frame, trek.world.lander, palette.lander)
+  window.put(edit frame, trek.position, palette.surveyor)
+}
+
+// The light that really falls on a mapped cell now.
+fn live_tile(trek: Expedition, cell: Cell) -> Tile {
+  height = trek.chart.at(cell) else return palette.unmapped
+  has_sun = Body.sun.is_in_view(trek.world.ground, cell, trek.turn)
+  has_earth = Body.earth.is_in_view(trek.world.ground, cell, trek.turn)
+  palette.ground(has_sun, has_earth, height)
 }

@@ -1,9 +1,34 @@
 // How ground looks in each kind of light. The glyphs repeat what the colors say, for terminals and
 // players that can't tell colors apart.
 import extra/tui { Color, Style }
+import ./sky { Body }
 import ./terrain { Height, max_height }
 
+pub const muted = Style { dim: true }
+pub const good = Style { color: :green }
+pub const alarm = Style { color: :red, bold: true }
+
+pub table body(source: Body) -> Style {
+  :sun   => Style { color: :rgb(255, 205, 110), bold: true }
+  :earth => Style { color: :rgb(110, 165, 255), bold: true }
+}
+
 pub data Tile { glyphs: Text, style: Style }
+
+pub const unmapped = Tile {
+  glyphs: "░░",
+  style: Style { color: :rgb(44, 62, 52), background: :rgb(14, 20, 17) },
+}
+
+pub const surveyor = Tile {
+  glyphs: "@@",
+  style: Style { color: :rgb(255, 255, 255), background: :rgb(215, 40, 40), bold: true },
+}
+
+pub const lander = Tile {
+  glyphs: "/\\",
+  style: Style { color: :rgb(255, 255, 255), background: :rgb(110, 60, 170), bold: true },
+}
 
 type Rgb = (Int, Int, Int)
 

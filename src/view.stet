@@ -2,16 +2,25 @@
 import extra/term_ui as ui
 import extra/tui { Key }
 import ./app { App }
+import ./dialogs
 import ./map_view
+import ./sidebar
 import ./terrain { Heading }
+
+const sidebar_width = 25
 
 // This runs again after every key, so the state changes only inside a handler.
 pub fn show(edit app: App) {
-  ui.canvas((edit frame) => map_view.draw(edit frame, app.ground, app.position, app.turn))
-  ui.label("Height {app.ground.at(app.position)} m")
-  if pressed_heading() is some(heading) { app.walk(heading) }
-  if ui.is_pressed(:char(' ')) { app.rest() }
+  ui.row(height: :fill, gap: 1, () => {
+    ui.canvas((edit frame) => map_view.draw(edit frame, app.trek))
+    ui.column(width: :fixed(sidebar_width), () => sidebar.show(app.trek))
+  })
+
+  ui.label(app.message)
+  if pressed_heading() is some(heading) { app.act(:walk(heading)) }
+  if ui.is_pressed(:char(' ')) { app.act(:rest) }
   if ui.is_pressed(:char('q')) { ui.quit() }
+  if app.dialog is some(dialog) { dialogs.show(edit app, dialog) }
 }
 
 table heading_keys(heading: Heading) -> (Key, Char) {

@@ -1,4 +1,7 @@
 // A Session runs the view with no terminal.
+import ./expedition { Expedition }
+import ./fixtures { plain_with_pit }
+import ./world
 
 const up = "\x1b[A"
 
@@ -9,15 +12,32 @@ fn press(edit state: App, keys: Str, size: (Int, Int) = (80, 24)) -> Text {
   session.render((edit provider) => with ui.View = edit provider { show(edit state) }).text()
 }
 
+fn on_the_plain() -> App { App { trek: Expedition.new(plain_with_pit()) } }
+
 test "arrows and letters both walk" {
-  var state = App.new(1)
-  start = state.position
-  expect press(edit state, "{up}kl").contains("@")
-  expect state.position == terrain.Cell { x: start.x + 1, y: start.y - 2 }
+  var state = on_the_plain()
+  expect press(edit state, "{up}kl").contains("@@")
+  expect state.trek.position == terrain.Cell { x: 31, y: 18 }
 }
 
 test "shadows move while she rests" {
-  var state = App.new(1)
-  before = press(edit state, "")
-  expect press(edit state, "    ") != before and state.turn == 4
+  var state = App { trek: Expedition.new(world.generate(1)) }
+  before = press(edit state, "").lines()[15].first_bytes(54)
+  expect press(edit state, " ".repeat(20)).lines()[15].first_bytes(54) != before
+  expect state.trek.turn == 20
+}
+
+test "the instruments show her charge, what each step would cost, and what's in view" {
+  var state = on_the_plain()
+  expect press(edit state, "").contains("Sun   E  2.4°  in view")
+  screen = press(edit state, "l")
+  expect screen.contains("Day 1, 03:00  500 m") and screen.contains("96%")
+  expect screen.contains("↑-7 →-7 ↓-7 ←-7") and screen.contains("Earth N  1.7°  hidden")
+}
+
+test "a step that would leave her flat is marked, and a held key doesn't skip the rescue" {
+  var state = on_the_plain()
+  expect press(edit state, "l" + " ".repeat(45)).contains("↑!! →!! ↓!! ←!!")
+  expect press(edit state, " ".repeat(20)).contains("Your suit ran flat") and state.trek.turn == 128
+  expect not press(edit state, "\r").contains("Your suit ran flat")
 }

@@ -1,0 +1,18 @@
+// A small world whose light is easy to work out by hand.
+import ./terrain { Cell, Terrain }
+import ./world { Site, World }
+
+pub const lander = Cell { x: 30, y: 20 }
+
+// A level plain, with rock one step west of the lander. One step east is a pit, 500 m deep, with
+// ice in it. The pit never sees the Sun or Earth.
+pub fn plain_with_pit() -> World {
+  pit = Cell { x: 31, y: 20 }
+  var ground = Terrain.level(1000)
+  ground.set(pit, 500)
+  sites = [
+    Site { material: :ice, cell: pit },
+    Site { material: :rock, cell: Cell { x: 29, y: 20 } },
+  ]
+  World { seed: 0, ground, lander, sites }
+}

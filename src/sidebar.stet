@@ -1,0 +1,89 @@
+// The instruments beside the map.
+import extra/term_ui as ui
+import extra/tui { Run, Style }
+import ./expedition { Expedition }
+import ./palette
+import ./sky { Body, Turn, hours_per_turn, turns_per_day }
+import ./suit { full_charge }
+import ./terrain { Heading }
+
+const gauge_width = 12
+const low_charge = 30
+
+pub fn show(trek: Expedition) {
+  ui.label("{clock(trek.turn)}  {trek.world.ground.at(trek.position)} m", style: Style {
+    bold: true,
+  })
+
+  show_charge(trek)
+  ui.styled_text(
+    [Run { text: "Step", style: palette.muted }]
+      + Heading.all.map(heading => step_cost(trek, heading))
+  )
+  for body in Body.all { show_body(trek, body) }
+}
+
+pub fn clock(turn: Turn) -> Text {
+  "Day {turn / turns_per_day + 1}, {(turn % turns_per_day * hours_per_turn).zero_pad(2)}:00"
+}
+
+fn show_charge(trek: Expedition) {
+  filled = (trek.charge * gauge_width).ceil_div(full_charge)
+  ui.styled_text([
+    Run { text: "Suit ", style: palette.muted },
+    Run {
+      text: "█".repeat(filled),
+      style: if trek.charge <= low_charge { palette.alarm } else { palette.good },
+    },
+    Run { text: "░".repeat(gauge_width - filled), style: palette.muted },
+    Run { text: " {trek.charge}%" },
+  ])
+}
+
+// What a step would do to her charge. "!!" marks one that would leave her suit flat.
+fn step_cost(trek: Expedition, heading: Heading) -> Run {
+  arrow = arrow_for(heading)
+  next = trek.prospect(:walk(heading)) catch :at_edge {
+    return Run { text: " {arrow}  ", style: palette.muted }
+  }
+
+  if next.charge == 0 { return Run { text: " {arrow}!!", style: palette.alarm } }
+
+  change = next.charge - trek.charge
+  if change < 0 {
+    Run { text: " {arrow}{change}" }
+  } else {
+    Run { text: " {arrow}+{change}", style: palette.good }
+  }
+}
+
+table arrow_for(heading: Heading) -> Str {
+  :north => "↑"
+  :east  => "→"
+  :south => "↓"
+  :west  => "←"
+}
+
+fn show_body(trek: Expedition, body: Body) {
+  angles = body.angles(trek.turn)
+  place = "{compass_point(angles.bearing).pad_end(2)} {angles.elevation.to_fixed(1)}°"
+  ui.styled_text([
+    Run { text: body.title.pad_end(6), style: palette.muted },
+    Run { text: "{place}  " },
+    if trek.sees(body) {
+      Run { text: "in view", style: palette.body(body) }
+    } else {
+      Run { text: "hidden", style: palette.muted }
+    },
+  ])
+}
+
+const compass_points: List<Text> = ["N", "NE", "E", "SE", "S", "SW", "W", "NW"]
+
+fn compass_point(bearing: F64) -> Text {
+  eighths = (bearing / 45.0).round().to_int() else panic("a bearing isn't finite")
+  compass_points[eighths.floor_mod(8)]
+}
+
+expect clock(0) == "Day 1, 00:00" and clock(15) == "Day 2, 21:00"
+expect compass_point(-8.0) == "N" and compass_point(-90.0) == "W" and compass_point(130.0) == "SE"
