@@ -1,7 +1,7 @@
 // The state of the interface, and what the player can do to it.
 import ./expedition { Action, Expedition }
 
-pub type Dialog = rescued
+pub type Dialog = rescued | complete
 
 pub data App {
   trek: Expedition,
@@ -13,5 +13,18 @@ pub data App {
 pub fn App.act(edit self, action: Action) {
   @message.clear()
   outcome = @trek.act(action) catch refusal { return @message.add(refusal.message) }
-  if outcome == :rescued { @dialog = :rescued }
+  if outcome == :rescued {
+    @dialog = :rescued
+  } else if action == :drill {
+    @message = "Sample logged. Find a view of Earth, and press t to bank it."
+  } else if @trek.site_here() is some(site) and @trek.samples[site] == :in_ground {
+    @message = "This is site {site + 1}. Press d to drill."
+  }
+}
+
+pub fn App.transmit(edit self) {
+  @message.clear()
+  sent = @trek.bank() catch refusal { return @message.add(refusal.message) }
+  @message = "Earth copies: {sent.with_noun("new sample", "new samples")} banked."
+  if @trek.is_complete() { @dialog = :complete }
 }

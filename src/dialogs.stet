@@ -3,13 +3,19 @@ import extra/term_ui as ui
 import ./app { App, Dialog }
 import ./expedition { rescue_days }
 import ./palette
+import ./sky { turns_per_day }
 
 pub fn show(edit app: App, dialog: Dialog) {
   match dialog {
     :rescued => notice(
       edit app,
       "Blackout",
-      "Your suit ran flat. The rover took {rescue_days} days to find you and haul you back to the lander.",
+      "Your suit ran flat. The rover took {rescue_days} days to find you and haul you back to the lander. Any samples that you hadn't banked have spoiled, and must be drilled again.",
+    )
+    :complete => notice(
+      edit app,
+      "Survey complete",
+      "All {app.trek.samples.size} samples are banked, after {(app.trek.turn / turns_per_day).with_noun("day", "days")} and {app.trek.rescues.with_noun("rescue", "rescues")}. Earth sends its thanks.",
     )
   }
 }

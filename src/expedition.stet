@@ -7,36 +7,55 @@ import ./world { World }
 
 pub const rescue_days = 10
 
+// Each site has one sample, which is in exactly one of these states, so it can't be counted twice.
+pub type Sample = in_ground | logged | banked
+
 pub type Expedition {
   pub readonly world: World,
   pub readonly chart: Chart,
   pub readonly position: Cell,
+  // One for each of the world's sites.
+  pub readonly samples: List<Sample>,
   pub readonly turn: Turn = 0,
   pub readonly charge: Charge = full_charge,
   pub readonly rescues: Size = 0,
 }
+  claim @samples.size == @world.sites.size
   // Her map is true, which is what a forecast needs in order to be.
   claim @chart.fits(@world.ground)
   // She is never left stranded with a flat suit.
   claim @charge > 0
 
 // Each of these takes one turn.
-pub type Action = walk(Heading) | rest
+pub type Action = walk(Heading) | rest | drill
 
 pub type Outcome = done | rescued
 
 pub table Refusal | message: Str {
   at_edge         | "The survey area ends here."
+  no_site         | "There's nothing to drill for here."
+  already_drilled | "You already have this site's sample."
+  no_contact      | "No signal: the ground hides Earth from here."
 }
 
 pub fn Expedition.new(take place: World) -> Expedition {
   var map = Chart.blank()
   map.survey(place.ground, place.lander)
-  Expedition { position: place.lander, world: place, chart: map }
+  samples = List.filled(place.sites.size, Sample.in_ground)
+  Expedition { position: place.lander, world: place, chart: map, samples }
 }
 
 pub fn Expedition.sees(self, body: Body) -> Bool {
   body.is_in_view(@world.ground, @position, @turn)
+}
+
+pub fn Expedition.count(self, state: Sample) -> Size { @samples.count(sample => sample == state) }
+
+pub fn Expedition.is_complete(self) -> Bool { @samples.all(sample => sample == :banked) }
+
+// The index of the site that she stands on.
+pub fn Expedition.site_here(self) -> Size? {
+  @world.sites.find_where(site => site.cell == @position)
 }
 
 // Where an action would leave her, and with how much charge.
@@ -46,6 +65,11 @@ pub fn Expedition.prospect(self, action: Action) -> Prospect {
   ground = @world.ground
   (position, effort): (Cell, Effort) = match action {
     :rest => (@position, 0)
+    :drill => {
+      site = @site_here() else fail Refusal.no_site
+      if @samples[site] != :in_ground { fail Refusal.already_drilled }
+      (@position, suit.drilling_effort)
+    }
     :walk(heading) => {
       next = @position.neighbor(heading) else fail Refusal.at_edge
       (next, suit.walking_effort(ground.at(@position), ground.at(next)))
@@ -65,12 +89,25 @@ pub fn Expedition.act(edit self, action: Action) -> Outcome {
     @charge > old @charge or @charge == full_charge
   }
 
+  // Only a transmission banks a sample, and nothing undoes that.
+  claim @samples.size == old @samples.size
+  claim every i in 0..@samples.size { (@samples[i] == :banked) == ((old @samples)[i] == :banked) }
+
+  // Short of a rescue, a sample changes only by being drilled from the ground that she stands on.
+  claim if succeeds and result == :done {
+    every i in 0..@samples.size {
+      @samples[i] == (old @samples)[i]
+        or (action == :drill and @world.sites[i].cell == @position and @samples[i] == :logged)
+    }
+  }
+
   next = @prospect(action)
   if next.charge == 0 {
     @rescue()
     return :rescued
   }
 
+  if action == :drill and @site_here() is some(site) { @samples[site] = :logged }
   @chart.survey(@world.ground, next.position)
   @position = next.position
   @charge = next.charge
@@ -78,9 +115,37 @@ pub fn Expedition.act(edit self, action: Action) -> Outcome {
   :done
 }
 
+// The samples that she hadn't sent spoil, and can be drilled again.
 fn Expedition.rescue(edit self) {
+  @samples = @samples.map(sample => if sample == :logged { Sample.in_ground } else { sample })
   @position = @world.lander
   @charge = full_charge
   @turn += rescue_days * turns_per_day
   @rescues += 1
+}
+
+// Banks the logged samples, and returns how many there were. It takes no time and no charge.
+pub fn Expedition.bank(edit self) -> Size {
+  claim succeeds == (old self).sees(:earth)
+  claim if fails { identical(self, old self) }
+  claim if succeeds {
+    is_banked_from(old self, self) and result == (old self).count(:logged)
+  }
+
+  if not @sees(:earth) { fail Refusal.no_contact }
+  sent = @count(:logged)
+  @samples = @samples.map(sample => if sample == :logged { Sample.banked } else { sample })
+  sent
+}
+
+// Every logged sample is now banked, and nothing else has changed.
+pub spec fn is_banked_from(before: Expedition, after: Expedition) -> Bool {
+  after.samples.size == before.samples.size
+    and (every i in 0..after.samples.size {
+      match before.samples[i] {
+        :in_ground => after.samples[i] == :in_ground
+        :logged | :banked => after.samples[i] == :banked
+      }
+    })
+    and identical(after, Expedition { ..before, samples: after.samples })
 }

@@ -30,3 +30,65 @@ test "when her suit runs flat, she loses ten days and starts again from the land
   expect trek.act(:rest) == :rescued
   expect trek.position == lander and trek.charge == 100 and trek.turn == 128 and trek.rescues == 1
 }
+
+test "a sample is drilled only at its site, and only once" {
+  var trek = after([])
+  expect trek.act(:drill) fails :no_site
+  trek = after([:walk(:east), :drill])
+  expect trek.samples == [:logged, :in_ground] and trek.charge == 82
+  expect trek.act(:drill) fails :already_drilled
+}
+
+test "a transmission needs Earth in view, and banks each sample once" {
+  var trek = after([:walk(:east), :drill])
+  expect trek.bank() fails :no_contact
+  _ = trek.act(:walk(:west))
+  expect trek.bank() == 1 and trek.samples == [:banked, :in_ground]
+  expect trek.bank() == 0 and not trek.is_complete()
+
+  _ = trek.act(:walk(:west))
+  _ = trek.act(:drill)
+  expect trek.bank() == 1 and trek.is_complete()
+  expect trek.act(:drill) fails :already_drilled
+}
+
+test "a rescue spoils the logged samples, and keeps the banked ones" {
+  var trek = after([:walk(:west), :drill])
+  _ = trek.bank()
+  for action in [Action.walk(:east), :walk(:east), :drill] { _ = trek.act(action) }
+  expect trek.samples == [:logged, :banked]
+  while trek.act(:rest) == :done {}
+  expect trek.samples == [:in_ground, :banked]
+}
+
+type Move = act(Action) | bank | wait_for_rescue
+
+test "what's banked matches a logbook kept by hand" (moves: List<Move>) {
+  var trek = after([]), carried = List<Cell>(), received = List<Cell>()
+  for move in moves.first_items(40) {
+    match move {
+      :act(action) => {
+        outcome = trek.act(action) catch _ { continue }
+        if outcome == :rescued {
+          carried.clear()
+        } else if action == :drill {
+          carried.push(trek.position)
+        }
+      }
+      :bank => if trek.position != (Cell { x: 31, y: 20 }) {
+        expect trek.bank() == carried.size
+        received.append(replace(edit carried, []))
+      } else {
+        expect trek.bank() fails :no_contact
+      }
+      :wait_for_rescue => while not trek.sees(:sun) {
+        if trek.act(:rest) == :rescued { carried.clear() }
+      }
+    }
+
+    for i, site in trek.world.sites {
+      expect received.count(cell => cell == site.cell)
+        == if trek.samples[i] == :banked { 1 } else { 0 }
+    }
+  }
+}

@@ -24,11 +24,17 @@ fn first_shown(focus: Int, shown: Int, total: Int) -> Int {
   if shown >= total { (total - shown) / 2 } else { (focus - shown / 2).clamp(0, total - shown) }
 }
 
+// A site that's out of the window is pointed to from the window's edge.
+fn Window.nearest_shown(self, cell: Cell) -> Cell {
+  Cell { x: cell.x.clamp(@left, @left + @width - 1), y: cell.y.clamp(@top, @top + @height - 1) }
+}
+
 fn Window.put(self, edit frame: Frame, cell: Cell, tile: Tile) {
   frame.put(2 * (cell.x - @left), cell.y - @top, tile.glyphs, tile.style)
 }
 
 pub fn draw(edit frame: Frame, trek: Expedition) {
+  if frame.columns < 2 or frame.rows == 0 { return }
   window = Window.around(trek.position, frame)
   for y in window.top..window.top + window.height {
     for x in window.left..window.left + window.width {
@@ -37,6 +43,13 @@ pub fn draw(edit frame: Frame, trek: Expedition) {
   }
 
   window.put(edit frame, trek.world.lander, palette.lander)
+  for i, site in trek.world.sites {
+    sample = trek.samples[i]
+    cell = if sample == :in_ground { window.nearest_shown(site.cell) } else { site.cell }
+    tile = palette.site(i, site.material, sample)
+    window.put(edit frame, cell, if cell == site.cell { tile } else { tile.as_pointer() })
+  }
+
   window.put(edit frame, trek.position, palette.surveyor)
 }
 

@@ -1,8 +1,10 @@
 // How ground looks in each kind of light. The glyphs repeat what the colors say, for terminals and
 // players that can't tell colors apart.
 import extra/tui { Color, Style }
+import ./expedition { Sample }
 import ./sky { Body }
 import ./terrain { Height, max_height }
+import ./world { Material }
 
 pub const muted = Style { dim: true }
 pub const good = Style { color: :green }
@@ -14,6 +16,11 @@ pub table body(source: Body) -> Style {
 }
 
 pub data Tile { glyphs: Text, style: Style }
+
+// The same marker in outline, for something that lies beyond the edge of the screen.
+pub fn Tile.as_pointer(self) -> Tile {
+  Tile { glyphs: @glyphs, style: Style { ..@style, reverse: true } }
+}
 
 pub const unmapped = Tile {
   glyphs: "░░",
@@ -28,6 +35,22 @@ pub const surveyor = Tile {
 pub const lander = Tile {
   glyphs: "/\\",
   style: Style { color: :rgb(255, 255, 255), background: :rgb(110, 60, 170), bold: true },
+}
+
+// Sites are numbered from 1 on the screen.
+pub fn site(index: Size, material: Material, sample: Sample) -> Tile {
+  (mark, shade) = site_marks(material, sample)
+  Tile {
+    glyphs: "{mark}{index + 1}",
+    style: Style { color: :rgb(0, 0, 0), background: color(shade) },
+  }
+}
+
+table site_marks(material: Material, sample: Sample) -> (Str, Rgb) {
+  :ice  | :in_ground => ("*", (90, 235, 255))
+  :rock | :in_ground => ("o", (255, 140, 210))
+  _     | :logged    => ("+", (255, 240, 70))
+  _     | :banked    => ("=", (80, 190, 100))
 }
 
 type Rgb = (Int, Int, Int)

@@ -5,7 +5,7 @@ import ./expedition { Expedition }
 import ./palette
 import ./sky { Body, Turn, hours_per_turn, turns_per_day }
 import ./suit { full_charge }
-import ./terrain { Heading }
+import ./terrain { Cell, Heading }
 
 const gauge_width = 12
 const low_charge = 30
@@ -21,6 +21,9 @@ pub fn show(trek: Expedition) {
       + Heading.all.map(heading => step_cost(trek, heading))
   )
   for body in Body.all { show_body(trek, body) }
+  ui.label("")
+  ui.label("Banked {trek.count(:banked)} of {trek.samples.size}", style: Style { bold: true })
+  for index in 0..trek.samples.size { show_site(trek, index) }
 }
 
 pub fn clock(turn: Turn) -> Text {
@@ -40,10 +43,11 @@ fn show_charge(trek: Expedition) {
   ])
 }
 
-// What a step would do to her charge. "!!" marks one that would leave her suit flat.
+// What a step would do to her charge. "!!" marks one that would leave her suit flat, and one that
+// would be refused is left blank.
 fn step_cost(trek: Expedition, heading: Heading) -> Run {
   arrow = arrow_for(heading)
-  next = trek.prospect(:walk(heading)) catch :at_edge {
+  next = trek.prospect(:walk(heading)) catch _ {
     return Run { text: " {arrow}  ", style: palette.muted }
   }
 
@@ -78,6 +82,28 @@ fn show_body(trek: Expedition, body: Body) {
   ])
 }
 
+fn show_site(trek: Expedition, index: Size) {
+  site = trek.world.sites[index]
+  tile = palette.site(index, site.material, trek.samples[index])
+  status = match trek.samples[index] {
+    :in_ground => Run { text: directions(trek.position, site.cell) }
+    :logged => Run { text: "logged, not sent", style: palette.body(:sun) }
+    :banked => Run { text: "banked", style: palette.good }
+  }
+
+  ui.styled_text([
+    Run { text: tile.glyphs, style: tile.style },
+    Run { text: " {site.material.name.pad_end(5)}" },
+    status,
+  ])
+}
+
+fn directions(from: Cell, to: Cell) -> Text {
+  if from == to { return "here" }
+  bearing = F64(to.x - from.x).atan2(F64(from.y - to.y)).to_degrees()
+  "{from.distance(to).to_fixed(0).pad_start(2)} km {compass_point(bearing)}"
+}
+
 const compass_points: List<Text> = ["N", "NE", "E", "SE", "S", "SW", "W", "NW"]
 
 fn compass_point(bearing: F64) -> Text {
@@ -87,3 +113,4 @@ fn compass_point(bearing: F64) -> Text {
 
 expect clock(0) == "Day 1, 00:00" and clock(15) == "Day 2, 21:00"
 expect compass_point(-8.0) == "N" and compass_point(-90.0) == "W" and compass_point(130.0) == "SE"
+expect directions(Cell { x: 20, y: 20 }, Cell { x: 12, y: 14 }) == "10 km NW"

@@ -19,6 +19,8 @@ pub fn show(edit app: App) {
   ui.label(app.message)
   if pressed_heading() is some(heading) { app.act(:walk(heading)) }
   if ui.is_pressed(:char(' ')) { app.act(:rest) }
+  if ui.is_pressed(:char('d')) { app.act(:drill) }
+  if ui.is_pressed(:char('t')) { app.transmit() }
   if ui.is_pressed(:char('q')) { ui.quit() }
   if app.dialog is some(dialog) { dialogs.show(edit app, dialog) }
 }

@@ -41,3 +41,15 @@ test "a step that would leave her flat is marked, and a held key doesn't skip th
   expect press(edit state, " ".repeat(20)).contains("Your suit ran flat") and state.trek.turn == 128
   expect not press(edit state, "\r").contains("Your suit ran flat")
 }
+
+test "a sample goes from the ground to the log to the bank" {
+  var state = on_the_plain()
+  expect press(edit state, "").contains("*1 ice   1 km E")
+  expect press(edit state, "l").contains("Press d to drill")
+  expect press(edit state, "d").contains("+1 ice  logged, not sent")
+  expect press(edit state, "t").contains("No signal")
+  screen = press(edit state, "ht")
+  expect screen.contains("1 new sample banked") and screen.contains("Banked 1 of 2")
+  expect press(edit state, "t").contains("0 new samples banked")
+  expect press(edit state, "hdt").contains("Survey complete")
+}
