@@ -1,5 +1,7 @@
 // The state of the interface, and what the player can do to it.
+import io
 import ./expedition { Action, Expedition }
+import ./radio
 
 pub type Dialog = rescued | complete
 
@@ -22,9 +24,17 @@ pub fn App.act(edit self, action: Action) {
   }
 }
 
-pub fn App.transmit(edit self) {
-  @message.clear()
-  sent = @trek.bank() catch refusal { return @message.add(refusal.message) }
-  @message = "Earth copies: {sent.with_noun("new sample", "new samples")} banked."
+pub fn App.transmit(edit self, save_file: Path) {
+  sent = radio.transmit(edit @trek, save_file) catch e {
+    @message = match e {
+      expedition.Refusal(refusal) => "{refusal.message}"
+      radio.SaveProblem(problem) => "Not sent: {problem.message}."
+      io.Error(reason) => "Not sent: {reason}"
+    }
+
+    return
+  }
+
+  @message = "Earth copies: {sent.with_noun("new sample", "new samples")} banked. Game saved."
   if @trek.is_complete() { @dialog = :complete }
 }

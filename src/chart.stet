@@ -1,4 +1,5 @@
 // The ground that the surveyor has mapped.
+import bytes { Bytes }
 import ./sight
 import ./terrain { Cell, Height, Terrain, cell_count, cells }
 
@@ -11,6 +12,8 @@ const far_range = 18
 const camera_height = 400
 
 pub type Chart { pub readonly heights: List<Height?> } where heights.size == cell_count
+
+pub Chart is Bytes
 
 pub fn Chart.blank() -> Chart {
   claim every height in result.heights { height is none }

@@ -1,4 +1,5 @@
 // The game's state and rules. This module knows nothing about the screen or the disk.
+import bytes { Bytes }
 import ./chart { Chart }
 import ./sky { Body, Turn, turns_per_day }
 import ./suit { Charge, Effort, full_charge }
@@ -25,6 +26,8 @@ pub type Expedition {
   claim @chart.fits(@world.ground)
   // She is never left stranded with a flat suit.
   claim @charge > 0
+
+pub Expedition is Bytes { is_saved = true }
 
 // Each of these takes one turn.
 pub type Action = walk(Heading) | rest | drill

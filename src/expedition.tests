@@ -1,10 +1,4 @@
-import ./fixtures { lander, plain_with_pit }
-
-fn after(actions: [Action]) -> Expedition {
-  var trek = Expedition.new(plain_with_pit())
-  for action in actions { _ = trek.act(action) }
-  trek
-}
+import ./fixtures { after, lander }
 
 test "the pit drains her suit, the climb out costs more, and sunlight charges it again" {
   expect after([:walk(:east)]).charge == 96

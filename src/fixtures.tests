@@ -1,4 +1,5 @@
 // A small world whose light is easy to work out by hand.
+import ./expedition { Action, Expedition }
 import ./terrain { Cell, Terrain }
 import ./world { Site, World }
 
@@ -16,3 +17,17 @@ pub fn plain_with_pit() -> World {
   ]
   World { seed: 0, ground, lander, sites }
 }
+
+// An expedition on that plain, after these actions.
+pub fn after(actions: [Action]) -> Expedition {
+  var trek = Expedition.new(plain_with_pit())
+  for action in actions {
+    _ = trek.act(action) catch refusal { panic("{refusal.message}") }
+  }
+
+  trek
+}
+
+// In each of these she has logged one sample, and has Earth in view.
+pub fn with_ice() -> Expedition { after([:walk(:east), :drill, :walk(:west)]) }
+pub fn with_rock() -> Expedition { after([:walk(:west), :drill]) }

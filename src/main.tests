@@ -1,38 +1,128 @@
-// These tests run the real main on a fake terminal. Time is simulated, so waiting takes no time.
+// These tests run the real main on a simulated machine.
+import bytes
 import sockets { FakeSignals }
-import system { FakeEnv, FakeLog, FakeStdin, FakeStdout }
+import system { FakeDisk, FakeEnv, FakeLog, FakeStdin, FakeStdout }
 import unix { FakeTerminal }
+import extra/tui
+import server/scenarios {
+  HostProcess, becomes_true, read_file, read_file_bytes, run_command, start_command, write_file,
+}
+import ./fixtures { plain_with_pit }
 
-with Env = FakeEnv.new(),
-  Log = FakeLog.new(),
-  Signals = FakeSignals.new(),
-  Stdin = FakeStdin { input: [], stays_open: true },
-  Stdout, Console = FakeStdout.new(),
-  Terminal = FakeTerminal.new()
+// The machine starts with a save in which she stands at the lander, on the plain.
+fn with_game(scene: fn()) {
+  scenarios.run(main, autostart: false, () => {
+    write_file("moon.save", bytes.encode(Expedition.new(plain_with_pit())))
+    scene()
+  })
+}
 
-test "q quits, and the terminal is put back" {
-  // If the q were lost, the program would rightly keep running.
-  run_as_written()
-  Stdin.after(1s, "l")
-  Stdin.after(2s, "q")
+fn screen(game: HostProcess) -> Text {
+  var pane = tui.Pane.new(80, 24, 0)
+  _ = pane.push(game.terminal_output().bytes)
+  pane.frame(0).text()
+}
+
+// Types the keys, and waits for the screen to show the text.
+fn press(game: HostProcess, keys: Str, expected: Str) {
+  game.type_text(keys)
+  expect becomes_true(10s, () => screen(game).contains(expected))
+}
+
+fn start(arguments: Str) -> HostProcess {
+  game = start_command(arguments, has_terminal: true)
+  press(game, "", "Suit")
+  game
+}
+
+fn saved_samples() -> List<expedition.Sample> {
+  contents = read_file_bytes("moon.save") else panic("there's no save")
+  (bytes.try_decode<Expedition>(contents) else panic("the save is damaged")).samples
+}
+
+test "the game resumes from the last transmission, without what came after it" with scenarios {
+  with_game(() => {
+    first = start("")
+    press(first, "hdt", "1 new sample banked")
+    press(first, "lld", "logged, not sent")
+    first.signal(:kill)
+
+    second = start("")
+    press(second, "", "Day 1, 06:00")
+    press(second, "t", "0 new samples banked")
+    expect saved_samples() == [:in_ground, :banked]
+    second.type_text("q")
+    expect second.wait_for_exit(1s) == 0
+  })
+}
+
+test "of two games that transmit different samples at once, one is refused" with scenarios {
+  with_game(() => {
+    (ice, rock) = (start(""), start(""))
+    press(ice, "ldh", "logged, not sent")
+    press(rock, "hd", "logged, not sent")
+    ice.type_text("t")
+    rock.type_text("t")
+    expect becomes_true(
+      10s,
+      () => screen(ice).contains("Not sent") or screen(rock).contains("Not sent"),
+    )
+
+    is_rock_first = screen(ice).contains("Not sent")
+    press(if is_rock_first { rock } else { ice }, "", "1 new sample banked")
+    expect saved_samples()
+      == if is_rock_first { [:in_ground, :banked] } else { [:banked, :in_ground] }
+  })
+}
+
+test "a new expedition writes nothing until she transmits" with scenarios {
+  with_game(() => {
+    game = start("--seed 5 new.save")
+    expect read_file_bytes("new.save") is none
+    press(game, "t", "Earth copies")
+    expect bytes.try_decode<Expedition>(read_file_bytes("new.save") else [])?.world
+      == world.generate(5)
+  })
+}
+
+test "a file that isn't this expedition's is left alone" with scenarios {
+  with_game(() => {
+    write_file("list", "milk")
+    refusal = run_command("list")
+    expect refusal.exit_code == 1 and refusal.stderr.contains("isn't a saved expedition")
+    expect read_file("list") == "milk"
+    expect run_command("--seed 5").stderr.contains("holds another expedition")
+  })
+}
+
+test "Ctrl-C isn't a success" with scenarios {
+  with_game(() => {
+    game = start("")
+    game.type_text("\x03")
+    expect game.wait_for_exit(1s) == 130
+  })
+}
+
+test "it says so if there's no terminal" with scenarios {
+  with_game(() => {
+    refusal = run_command("")
+    expect refusal.exit_code == 1 and refusal.stderr.contains("can't use the terminal")
+  })
+}
+
+test "the terminal is put back after q or SIGTERM"
+    with Env = FakeEnv.new(),
+      Fs, Disk, FileInfo, FileControl = FakeDisk.new(),
+      Log = FakeLog.new(),
+      Signals = FakeSignals.new(),
+      Stdin = FakeStdin { input: [], stays_open: true },
+      Stdout, Console = FakeStdout.new(),
+      Terminal = FakeTerminal.new() {
+  run_as_written()  // If the key or the signal were lost, the program would rightly keep running.
+  Stdin.after(1s, "\rq")
   expect main() == 0 and Terminal.mode is :normal
-  expect Stdout.out.contains("Suit")
-}
 
-test "Ctrl-C isn't a success" {
-  run_as_written()
-  Stdin.after(1s, "\x03")
-  expect main() == 130
-}
-
-test "the terminal is put back after SIGTERM" {
-  run_as_written()  // If the signal were lost, the program would rightly keep running.
   Signals.after(1s, :term)
   _ = main()
   expect Terminal.mode is :normal and Signals.exit_signal == :term
-}
-
-test "it says so if there's no terminal" {
-  Terminal.attached = false
-  expect main() == 1 and Log.lines.any(line => line.contains("can't use the terminal"))
 }

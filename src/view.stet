@@ -10,7 +10,7 @@ import ./terrain { Heading }
 const sidebar_width = 25
 
 // This runs again after every key, so the state changes only inside a handler.
-pub fn show(edit app: App) {
+pub fn show(edit app: App, save_file: Path) {
   ui.row(height: :fill, gap: 1, () => {
     ui.canvas((edit frame) => map_view.draw(edit frame, app.trek))
     ui.column(width: :fixed(sidebar_width), () => sidebar.show(app.trek))
@@ -20,7 +20,7 @@ pub fn show(edit app: App) {
   if pressed_heading() is some(heading) { app.act(:walk(heading)) }
   if ui.is_pressed(:char(' ')) { app.act(:rest) }
   if ui.is_pressed(:char('d')) { app.act(:drill) }
-  if ui.is_pressed(:char('t')) { app.transmit() }
+  if ui.is_pressed(:char('t')) { app.transmit(save_file) }
   if ui.is_pressed(:char('q')) { ui.quit() }
   if app.dialog is some(dialog) { dialogs.show(edit app, dialog) }
 }

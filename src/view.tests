@@ -1,7 +1,10 @@
 // A Session runs the view with no terminal.
+import system { FakeDisk, FakeLog }
 import ./expedition { Expedition }
 import ./fixtures { plain_with_pit }
 import ./world
+
+with Fs, Disk, FileInfo, FileControl = FakeDisk.new(), Log = FakeLog.new()
 
 const up = "\x1b[A"
 
@@ -9,7 +12,9 @@ const up = "\x1b[A"
 fn press(edit state: App, keys: Str, size: (Int, Int) = (80, 24)) -> Text {
   var session = ui.Session.new(size)
   session.send_keys(keys, uses_alt: false)
-  session.render((edit provider) => with ui.View = edit provider { show(edit state) }).text()
+  session
+    .render((edit provider) => with ui.View = edit provider { show(edit state, "save") })
+    .text()
 }
 
 fn on_the_plain() -> App { App { trek: Expedition.new(plain_with_pit()) } }

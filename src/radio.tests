@@ -1,0 +1,60 @@
+import sim
+import system { FakeDisk, FakeLog }
+import ./fixtures { plain_with_pit, with_ice, with_rock }
+import ./world
+
+with Fs, Disk, FileInfo, FileControl = FakeDisk.new(), Log = FakeLog.new()
+
+test "a transmission saves the whole game" {
+  var trek = with_ice()
+  expect load("save") is none
+  expect transmit(edit trek, "save") == 1
+  expect load("save") == trek and trek.samples == [:banked, :in_ground]
+  expect transmit(edit trek, "save") == 0 and load("save") == trek
+}
+
+test "nothing is saved without Earth in view" {
+  var trek = Expedition.new(plain_with_pit())
+  _ = trek.act(:walk(:east))
+  expect transmit(edit trek, "save") fails expedition.Refusal.no_contact
+  expect load("save") is none
+}
+
+test "if the disk is full, the samples stay logged, and can be sent later" {
+  var trek = with_ice()
+  Fs.free_bytes = 0
+  expect transmit(edit trek, "save") fails io.Error { reason: :full, .. }
+  expect trek == with_ice()
+  Fs.free_bytes = 1_000_000
+  expect transmit(edit trek, "save") == 1
+}
+
+test "a save never replaces banked samples, another expedition or some other file" {
+  var first = with_ice(), second = with_rock(), third = Expedition.new(world.generate(1))
+  _ = transmit(edit first, "save")
+  expect transmit(edit second, "save") fails SaveProblem.more_banked
+  expect transmit(edit third, "save") fails SaveProblem.other_world
+  expect load("save") == first and second == with_rock()
+
+  io.save("list", "milk")
+  expect transmit(edit first, "list") fails SaveProblem.unreadable
+  expect io.read_text("list") == "milk"
+}
+
+test "a save that's cut short is refused" (position: u16) {
+  whole = bytes.encode(with_ice())
+  expect decode(whole[..Int(position) % whole.size]) fails :unreadable
+}
+
+test "whatever the disk does, retrying banks the sample once, and it survives a power cut" {
+  var trek = with_ice(), total = 0
+  simulate(() => {
+    for _ in 0..3 {
+      total += (transmit(edit trek, "save") catch _ { 0 })
+    }
+  })
+
+  expect total == trek.count(:banked) and total + trek.count(:logged) == 1
+  Disk.restart(Sim.below(9))
+  if total == 1 { expect load("save") == trek }
+}
