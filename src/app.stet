@@ -2,14 +2,41 @@
 import io
 import ./expedition { Action, Expedition }
 import ./radio
+import ./sky { Body, turns_per_month }
+import ./terrain { Cell, Heading }
 
 pub type Dialog = rescued | complete
+
+// The sky repeats, so a month's forecast covers all that will ever happen.
+pub type Lead = Int where 1 <= it <= turns_per_month
+
+// What she is looking up in the forecast. No time passes while she does.
+pub data Query { cursor: Cell, turns_ahead: Lead = 1, body: Body = :sun }
+
+pub fn Query.move(edit self, heading: Heading) {
+  if @cursor.neighbor(heading) is some(next) { @cursor = next }
+}
+
+pub fn Query.shift(edit self, turns: Int) {
+  @turns_ahead = (@turns_ahead + turns).clamp(1, turns_per_month)
+}
+
+pub fn Query.switch_body(edit self) {
+  @body = if @body == :sun { :earth } else { :sun }
+}
 
 pub data App {
   trek: Expedition,
   // What came of the last key.
   message: Text = "",
   dialog: Dialog? = none,
+  // This is none unless the forecast is open.
+  query: Query? = none,
+}
+
+pub fn App.open_forecast(edit self) {
+  @message.clear()
+  @query = Query { cursor: @trek.position }
 }
 
 pub fn App.act(edit self, action: Action) {

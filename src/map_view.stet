@@ -1,6 +1,8 @@
 // Draws the ground from above. A cell is two characters wide, so that it looks square.
 import extra/tui { Frame }
+import ./app { Query }
 import ./expedition { Expedition }
+import ./forecast { Forecast }
 import ./palette { Tile }
 import ./sky { Body }
 import ./terrain { Cell, cell_at, columns, rows }
@@ -33,12 +35,31 @@ fn Window.put(self, edit frame: Frame, cell: Cell, tile: Tile) {
   frame.put(2 * (cell.x - @left), cell.y - @top, tile.glyphs, tile.style)
 }
 
-pub fn draw(edit frame: Frame, trek: Expedition) {
+// Shows the light that really falls on the mapped ground now.
+pub fn draw_live(edit frame: Frame, trek: Expedition) {
+  draw(edit frame, trek, none, cell => {
+    height = trek.chart.at(cell) else return palette.unmapped
+    has_sun = Body.sun.is_in_view(trek.world.ground, cell, trek.turn)
+    has_earth = Body.earth.is_in_view(trek.world.ground, cell, trek.turn)
+    palette.ground(has_sun, has_earth, height)
+  })
+}
+
+pub fn draw_forecast(edit frame: Frame, trek: Expedition, outlooks: Forecast, query: Query) {
+  direction = query.body.direction(trek.turn + query.turns_ahead)
+  draw(edit frame, trek, query.cursor, cell => {
+    (some(outlook), some(height)) =
+      (outlooks.outlook(cell, direction), trek.chart.at(cell)) else return palette.unmapped
+    palette.forecast_ground(query.body, outlook, height)
+  })
+}
+
+fn draw(edit frame: Frame, trek: Expedition, cursor: Cell?, ground_tile: fn(Cell) -> Tile) {
   if frame.columns < 2 or frame.rows == 0 { return }
-  window = Window.around(trek.position, frame)
+  window = Window.around(cursor else trek.position, frame)
   for y in window.top..window.top + window.height {
     for x in window.left..window.left + window.width {
-      if cell_at(x, y) is some(cell) { window.put(edit frame, cell, live_tile(trek, cell)) }
+      if cell_at(x, y) is some(cell) { window.put(edit frame, cell, ground_tile(cell)) }
     }
   }
 
@@ -51,12 +72,5 @@ pub fn draw(edit frame: Frame, trek: Expedition) {
   }
 
   window.put(edit frame, trek.position, palette.surveyor)
-}
-
-// The light that really falls on a mapped cell now.
-fn live_tile(trek: Expedition, cell: Cell) -> Tile {
-  height = trek.chart.at(cell) else return palette.unmapped
-  has_sun = Body.sun.is_in_view(trek.world.ground, cell, trek.turn)
-  has_earth = Body.earth.is_in_view(trek.world.ground, cell, trek.turn)
-  palette.ground(has_sun, has_earth, height)
+  if cursor is some(cell) { window.put(edit frame, cell, palette.cursor) }
 }

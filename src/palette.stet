@@ -2,6 +2,7 @@
 // players that can't tell colors apart.
 import extra/tui { Color, Style }
 import ./expedition { Sample }
+import ./forecast { Outlook }
 import ./sky { Body }
 import ./terrain { Height, max_height }
 import ./world { Material }
@@ -30,6 +31,11 @@ pub const unmapped = Tile {
 pub const surveyor = Tile {
   glyphs: "@@",
   style: Style { color: :rgb(255, 255, 255), background: :rgb(215, 40, 40), bold: true },
+}
+
+pub const cursor = Tile {
+  glyphs: "[]",
+  style: Style { color: :rgb(0, 0, 0), background: :rgb(255, 255, 255) },
 }
 
 pub const lander = Tile {
@@ -72,6 +78,28 @@ pub fn ground(has_sun: Bool, has_earth: Bool, height: Height) -> Tile {
   Tile {
     glyphs: "{if has_sun { "." } else { " " }}{if has_earth { "'" } else { " " }}",
     style: Style { color: color(ink), background: color(shade) },
+  }
+}
+
+pub fn forecast_ground(source: Body, outlook: Outlook, height: Height) -> Tile {
+  match outlook {
+    :clear => ground(source == :sun, source == :earth, height)
+    :blocked => ground(false, false, height)
+    :uncertain => Tile {
+      glyphs: "? ",
+      style: Style { color: doubt, background: :rgb(84, 52, 104) },
+    }
+  }
+}
+
+const doubt = Color.rgb(205, 160, 240)
+
+// One turn of a timeline.
+pub fn strip(source: Body, outlook: Outlook) -> Tile {
+  match outlook {
+    :clear => Tile { glyphs: "▆", style: body(source) }
+    :blocked => Tile { glyphs: "_", style: muted }
+    :uncertain => Tile { glyphs: "?", style: Style { color: doubt } }
   }
 }
 

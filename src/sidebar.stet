@@ -1,7 +1,9 @@
 // The instruments beside the map.
 import extra/term_ui as ui
 import extra/tui { Run, Style }
+import ./app { Query }
 import ./expedition { Expedition }
+import ./forecast { Forecast, Outlook }
 import ./palette
 import ./sky { Body, Turn, hours_per_turn, turns_per_day }
 import ./suit { full_charge }
@@ -20,14 +22,30 @@ pub fn show(trek: Expedition) {
     [Run { text: "Step", style: palette.muted }]
       + Heading.all.map(heading => step_cost(trek, heading))
   )
-  for body in Body.all { show_body(trek, body) }
-  ui.label("")
-  ui.label("Banked {trek.count(:banked)} of {trek.samples.size}", style: Style { bold: true })
-  for index in 0..trek.samples.size { show_site(trek, index) }
+  for body in Body.all {
+    show_body(body, trek.turn, if trek.sees(body) { :clear } else { :blocked })
+  }
+
+  show_sites(trek)
 }
 
-pub fn clock(turn: Turn) -> Text {
-  "Day {turn / turns_per_day + 1}, {(turn % turns_per_day * hours_per_turn).zero_pad(2)}:00"
+pub fn show_forecast(trek: Expedition, outlooks: Forecast, query: Query) {
+  turn = trek.turn + query.turns_ahead
+  lead = query.turns_ahead.with_noun("turn", "turns")
+  ui.label("{query.body.title} forecast +{lead}", style: palette.body(query.body))
+  ui.label(clock(turn))
+  steps = (query.cursor.x - trek.position.x).abs() + (query.cursor.y - trek.position.y).abs()
+  height = if trek.chart.at(query.cursor) is some(meters) { "{meters} m" } else { "unmapped" }
+  ui.label("{steps.with_noun("step", "steps")} away, {height}")
+  for body in Body.all {
+    show_body(body, turn, outlooks.outlook(query.cursor, body.direction(turn)))
+  }
+
+  show_sites(trek)
+}
+
+fn clock(turn: Turn) -> Text {
+  "Day {sky.day(turn)}, {(turn % turns_per_day * hours_per_turn).zero_pad(2)}:00"
 }
 
 fn show_charge(trek: Expedition) {
@@ -68,18 +86,32 @@ table arrow_for(heading: Heading) -> Str {
   :west  => "←"
 }
 
-fn show_body(trek: Expedition, body: Body) {
-  angles = body.angles(trek.turn)
+fn show_body(body: Body, turn: Turn, outlook: Outlook?) {
+  angles = body.angles(turn)
   place = "{compass_point(angles.bearing).pad_end(2)} {angles.elevation.to_fixed(1)}°"
+  verdict = if outlook is some(known) {
+    Run { text: outlook_words(known), style: palette.strip(body, known).style }
+  } else {
+    Run { text: "" }
+  }
+
   ui.styled_text([
     Run { text: body.title.pad_end(6), style: palette.muted },
     Run { text: "{place}  " },
-    if trek.sees(body) {
-      Run { text: "in view", style: palette.body(body) }
-    } else {
-      Run { text: "hidden", style: palette.muted }
-    },
+    verdict,
   ])
+}
+
+table outlook_words(outlook: Outlook) -> Str {
+  :clear     => "in view"
+  :blocked   => "hidden"
+  :uncertain => "uncertain"
+}
+
+fn show_sites(trek: Expedition) {
+  ui.label("")
+  ui.label("Banked {trek.count(:banked)} of {trek.samples.size}", style: Style { bold: true })
+  for index in 0..trek.samples.size { show_site(trek, index) }
 }
 
 fn show_site(trek: Expedition, index: Size) {

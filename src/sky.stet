@@ -13,6 +13,9 @@ pub const turns_per_month = 30 * turns_per_day
 // The time since the landing.
 pub type Turn = Size
 
+// The landing is on day 1.
+pub fn day(turn: Turn) -> Int { turn / turns_per_day + 1 }
+
 pub table Body | title: Str {
   sun          | "Sun"
   earth        | "Earth"

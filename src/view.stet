@@ -1,28 +1,80 @@
 // What the screen shows, and what each key does.
 import extra/term_ui as ui
 import extra/tui { Key }
-import ./app { App }
+import ./app { App, Query }
 import ./dialogs
+import ./expedition { Expedition }
+import ./forecast { Forecast }
 import ./map_view
+import ./palette
 import ./sidebar
+import ./sky { turns_per_day }
 import ./terrain { Heading }
+import ./timeline
 
 const sidebar_width = 25
 
 // This runs again after every key, so the state changes only inside a handler.
 pub fn show(edit app: App, save_file: Path) {
+  outlooks = Forecast.new(app.trek.chart)
+  if app.query is some(query) {
+    show_forecast(app.trek, outlooks, query)
+    handle_forecast_keys(edit app)
+  } else {
+    show_trek(app.trek, outlooks, app.message)
+    handle_trek_keys(edit app, save_file)
+  }
+
+  if ui.is_pressed(:char('q')) { ui.quit() }
+  if app.dialog is some(dialog) { dialogs.show(edit app, dialog) }
+}
+
+fn show_trek(trek: Expedition, outlooks: Forecast, message: Str) {
   ui.row(height: :fill, gap: 1, () => {
-    ui.canvas((edit frame) => map_view.draw(edit frame, app.trek))
-    ui.column(width: :fixed(sidebar_width), () => sidebar.show(app.trek))
+    ui.canvas((edit frame) => map_view.draw_live(edit frame, trek))
+    ui.column(width: :fixed(sidebar_width), () => sidebar.show(trek))
   })
 
-  ui.label(app.message)
+  ui.canvas(
+    height: :fixed(timeline.height),
+    (edit frame) => timeline.draw(edit frame, outlooks, trek.position, trek.turn, none),
+  )
+  ui.label(message)
+  ui.label("arrows walk  space rest  d drill  t transmit  f forecast  q quit", style: palette.muted)
+}
+
+fn handle_trek_keys(edit app: App, save_file: Path) {
   if pressed_heading() is some(heading) { app.act(:walk(heading)) }
   if ui.is_pressed(:char(' ')) { app.act(:rest) }
   if ui.is_pressed(:char('d')) { app.act(:drill) }
   if ui.is_pressed(:char('t')) { app.transmit(save_file) }
-  if ui.is_pressed(:char('q')) { ui.quit() }
-  if app.dialog is some(dialog) { dialogs.show(edit app, dialog) }
+  if ui.is_pressed(:char('f')) { app.open_forecast() }
+}
+
+fn show_forecast(trek: Expedition, outlooks: Forecast, query: Query) {
+  turn = trek.turn + query.turns_ahead
+  ui.row(height: :fill, gap: 1, () => {
+    ui.canvas((edit frame) => map_view.draw_forecast(edit frame, trek, outlooks, query))
+    ui.column(width: :fixed(sidebar_width), () => sidebar.show_forecast(trek, outlooks, query))
+  })
+
+  ui.canvas(
+    height: :fixed(timeline.height),
+    (edit frame) => timeline.draw(edit frame, outlooks, query.cursor, trek.turn, turn),
+  )
+  ui.label("")
+  ui.label("arrows look  , . a turn  < > a day  e Sun or Earth  f back", style: palette.muted)
+}
+
+fn handle_forecast_keys(edit app: App) {
+  edit query = app.query else return
+  if pressed_heading() is some(heading) { query.move(heading) }
+  if ui.is_pressed(:char(',')) { query.shift(-1) }
+  if ui.is_pressed(:char('.')) { query.shift(1) }
+  if ui.is_pressed(:char('<')) { query.shift(-turns_per_day) }
+  if ui.is_pressed(:char('>')) { query.shift(turns_per_day) }
+  if ui.is_pressed(:char('e')) { query.switch_body() }
+  if ui.is_pressed(:char('f')) or ui.is_pressed(:escape) { app.query = none }
 }
 
 table heading_keys(heading: Heading) -> (Key, Char) {

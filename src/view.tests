@@ -58,3 +58,34 @@ test "a sample goes from the ground to the log to the bank" {
   expect press(edit state, "t").contains("0 new samples banked")
   expect press(edit state, "hdt").contains("Survey complete")
 }
+
+test "the forecast looks ahead without moving her or the clock" {
+  var state = on_the_plain()
+  screen = press(edit state, "fl>>.,,")
+  expect screen.contains("Sun forecast +16 turns") and screen.contains("Day 3, 00:00")
+  expect screen.contains("1 step away, 500 m")
+  expect screen.contains("Sun   ______________") and screen.contains("Earth ______________")
+  expect press(edit state, "e").contains("Earth forecast")
+  expect press(edit state, "<".repeat(5)).contains("+1 turn")
+  expect press(edit state, ">".repeat(40)).contains("+240 turns")
+  expect press(edit state, " dtf").contains("Suit") and state.trek == on_the_plain().trek
+}
+
+test "the forecast marks what unmapped ground could shade, and has nothing for that ground" {
+  var state = on_the_plain()
+  screen = press(edit state, "f")
+  expect screen.contains("2.4°  uncertain")
+    and screen.contains("? ? ? ")
+    and screen.contains("Sun   ????")
+  expect press(edit state, "k".repeat(19)).contains("No forecast: this ground isn't mapped.")
+}
+
+test "the forecast screen is the same whatever the unmapped ground is" {
+  var hilly = plain_with_pit()
+  for y in 0..terrain.rows { hilly.ground.set(terrain.Cell { x: 50, y }, 2000) }
+  var state = on_the_plain(), other = App { trek: Expedition.new(hilly) }
+  expect press(edit state, "") != press(edit other, "")
+  for keys in ["f", "lllll", ">>", "e"] {
+    expect press(edit state, keys) == press(edit other, keys)
+  }
+}
