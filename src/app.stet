@@ -2,10 +2,12 @@
 import io
 import ./expedition { Action, Expedition }
 import ./radio
-import ./sky { Body, turns_per_month }
+import ./sky { Body, Turn, turns_per_month }
+import ./suit { low_charge }
 import ./terrain { Cell, Heading }
+import ./world
 
-pub type Dialog = rescued | complete
+pub type Dialog = briefing | rescued | complete | quitting
 
 // The sky repeats, so a month's forecast covers all that will ever happen.
 pub type Lead = Int where 1 <= it <= turns_per_month
@@ -27,12 +29,29 @@ pub fn Query.switch_body(edit self) {
 
 pub data App {
   trek: Expedition,
+  // When she last transmitted, or 0 if she hasn't yet.
+  saved_turn: Turn = 0,
   // What came of the last key.
   message: Text = "",
   dialog: Dialog? = none,
   // This is none unless the forecast is open.
   query: Query? = none,
 }
+
+pub fn App.begin(seed: u32) -> App {
+  App { trek: Expedition.new(world.generate(seed)), dialog: :briefing }
+}
+
+pub fn App.resume(take saved: Expedition) -> App {
+  App {
+    saved_turn: saved.turn,
+    message: "Resumed from your last transmission.",
+    dialog: if saved.is_complete() { :complete } else { none },
+    trek: saved,
+  }
+}
+
+pub fn App.has_unsaved_progress(self) -> Bool { @trek.turn != @saved_turn }
 
 pub fn App.open_forecast(edit self) {
   @message.clear()
@@ -48,6 +67,10 @@ pub fn App.act(edit self, action: Action) {
     @message = "Sample logged. Find a view of Earth, and press t to bank it."
   } else if @trek.site_here() is some(site) and @trek.samples[site] == :in_ground {
     @message = "This is site {site + 1}. Press d to drill."
+  } else if @trek.charge <= low_charge and not @trek.sees(:sun) {
+    @message = "Your suit is running low. Find sunlight!"
+  } else if @trek.count(:logged) > 0 and @trek.sees(:earth) {
+    @message = "Earth is in view. Press t to bank your samples and save."
   }
 }
 
@@ -62,6 +85,7 @@ pub fn App.transmit(edit self, save_file: Path) {
     return
   }
 
+  @saved_turn = @trek.turn
   @message = "Earth copies: {sent.with_noun("new sample", "new samples")} banked. Game saved."
   if @trek.is_complete() { @dialog = :complete }
 }

@@ -1,29 +1,75 @@
 // The boxes that interrupt play. No key that walks or rests closes one, since it may be held down.
 import extra/term_ui as ui
 import ./app { App, Dialog }
-import ./expedition { rescue_days }
+import ./expedition { Expedition, rescue_days }
 import ./palette
-import ./sky { turns_per_day }
+import ./sky { hours_per_turn, turns_per_day }
+import ./suit { drilling_effort, heater_cost, meters_climbed_per_percent, solar_gain, step_cost }
+import ./terrain
 
 pub fn show(edit app: App, dialog: Dialog) {
   match dialog {
-    :rescued => notice(
-      edit app,
-      "Blackout",
-      "Your suit ran flat. The rover took {rescue_days} days to find you and haul you back to the lander. Any samples that you hadn't banked have spoiled, and must be drilled again.",
-    )
-    :complete => notice(
-      edit app,
-      "Survey complete",
-      "All {app.trek.samples.size} samples are banked, after {(app.trek.turn / turns_per_day).with_noun("day", "days")} and {app.trek.rescues.with_noun("rescue", "rescues")}. Earth sends its thanks.",
-    )
+    :briefing => notice(edit app, "Sunlight and Earthlight", briefing(app.trek), width: 76)
+    :rescued => notice(edit app, "Blackout", rescue_report())
+    :complete => notice(edit app, "Survey complete", final_report(app.trek))
+    :quitting => confirm_quit(edit app)
   }
 }
 
-fn notice(edit app: App, title: Str, text: Str) {
-  ui.dialog(title, title, gap: 1, () => {
+fn briefing(trek: Expedition) -> Text {
+  """
+    Drill all {trek.samples.size} sample sites, and radio the results home. The ice lies in
+    craters that the Sun never reaches.
+
+    SUNLIGHT charges your suit by {solar_gain}% a turn, and shadow drains {heater_cost}%. A step
+    costs {step_cost}% more, and 1% for each {meters_climbed_per_percent} m climbed. Drilling costs {drilling_effort}%.
+    Run flat, and you lose {rescue_days} days and the samples you haven't sent.
+
+    EARTH must be in view to bank your samples and save the game.
+
+    The Sun circles once in 30 days, and a turn is {hours_per_turn} hours. The forecast
+    shows ? where unmapped ground could shade you. Climb to map more.
+
+      arrows or hjkl  walk       d  drill         f  forecast
+      space           rest       t  transmit      q  quit
+
+    This ground is seed {trek.world.seed}.
+    """
+}
+
+fn rescue_report() -> Text {
+  "Your suit ran flat. The rover took {rescue_days} days to find you and haul you back to the "
+    + "lander. Any samples that you hadn't banked have spoiled, and must be drilled again."
+}
+
+fn final_report(trek: Expedition) -> Text {
+  days = (trek.turn / turns_per_day).with_noun("day", "days")
+  rescues = trek.rescues.with_noun("rescue", "rescues")
+  mapped = trek.chart.mapped_count() * 100 / terrain.cell_count
+  "All {trek.samples.size} samples are banked, after {days} and {rescues}. You mapped {mapped}% "
+    + "of the ground. Earth sends its thanks.\n\nFor new ground, start again with a new save file."
+}
+
+fn notice(edit app: App, title: Str, text: Str, width: Size = 50) {
+  ui.dialog(title, title, width: :fixed(width), gap: 1, () => {
     ui.text(text)
     ui.label("Press Enter", style: palette.muted)
     if ui.is_pressed(:enter) or ui.is_pressed(:escape) { app.dialog = none }
+    if ui.is_pressed(:char('q')) { quit_or_ask(edit app) }
+  })
+}
+
+pub fn quit_or_ask(edit app: App) {
+  if app.has_unsaved_progress() { app.dialog = :quitting } else { ui.quit() }
+}
+
+fn confirm_quit(edit app: App) {
+  turns = (app.trek.turn - app.saved_turn).with_noun("turn", "turns")
+  samples = app.trek.count(:logged).with_noun("logged sample", "logged samples")
+  ui.dialog("quit", "Quit without saving?", gap: 1, () => {
+    ui.text("Only a transmission saves. You would lose {turns} and {samples}.")
+    ui.label("y quit  n keep playing", style: palette.muted)
+    if ui.is_pressed(:char('y')) { ui.quit() }
+    if ui.is_pressed(:char('n')) or ui.is_pressed(:escape) { app.dialog = none }
   })
 }

@@ -7,10 +7,8 @@ import screen_io { ScreenIo }
 import terminal
 import extra/term_ui as ui
 import ./app { App }
-import ./expedition { Expedition }
 import ./radio
 import ./view
-import ./world
 
 // Nothing is ever written but a save, and that only with Earth in view.
 claim before radio.save(saved, _) { saved.sees(:earth) }
@@ -32,12 +30,9 @@ const time_to_stop = 5s
 const random_seeds = 1_000_000
 
 fn begin(path: Path, seed: u32?) -> App {
-  saved = radio.load(path) else return App {
-    trek: Expedition.new(world.generate(seed else u32(Random.below(random_seeds)))),
-  }
-
+  saved = radio.load(path) else return App.begin(seed else u32(Random.below(random_seeds)))
   if seed is not none and seed != saved.world.seed { fail radio.SaveProblem.other_world }
-  App { trek: saved, message: "Resumed from your last transmission." }
+  App.resume(saved)
 }
 
 // Takes over the terminal, runs the view until it ends, and then puts the terminal back.

@@ -7,7 +7,9 @@ import extra/tui
 import server/scenarios {
   HostProcess, becomes_true, read_file, read_file_bytes, run_command, start_command, write_file,
 }
+import ./expedition { Expedition }
 import ./fixtures { plain_with_pit }
+import ./world
 
 // The machine starts with a save in which she stands at the lander, on the plain.
 fn with_game(scene: fn()) {
@@ -31,7 +33,7 @@ fn press(game: HostProcess, keys: Str, expected: Str) {
 
 fn start(arguments: Str) -> HostProcess {
   game = start_command(arguments, has_terminal: true)
-  press(game, "", "Suit")
+  press(game, "", "q quit")
   game
 }
 
@@ -78,8 +80,9 @@ test "of two games that transmit different samples at once, one is refused" with
 test "a new expedition writes nothing until she transmits" with scenarios {
   with_game(() => {
     game = start("--seed 5 new.save")
+    press(game, "", "This ground is seed 5.")
     expect read_file_bytes("new.save") is none
-    press(game, "t", "Earth copies")
+    press(game, "\rt", "Earth copies")
     expect bytes.try_decode<Expedition>(read_file_bytes("new.save") else [])?.world
       == world.generate(5)
   })

@@ -25,7 +25,7 @@ pub fn Tile.as_pointer(self) -> Tile {
 
 pub const unmapped = Tile {
   glyphs: "░░",
-  style: Style { color: :rgb(44, 62, 52), background: :rgb(14, 20, 17) },
+  style: Style { color: :rgb(62, 88, 72), background: :rgb(18, 28, 22) },
 }
 
 pub const surveyor = Tile {

@@ -4,13 +4,13 @@ import extra/tui { Run, Style }
 import ./app { Query }
 import ./expedition { Expedition }
 import ./forecast { Forecast, Outlook }
+import ./legend
 import ./palette
 import ./sky { Body, Turn, hours_per_turn, turns_per_day }
-import ./suit { full_charge }
+import ./suit { full_charge, low_charge }
 import ./terrain { Cell, Heading }
 
 const gauge_width = 12
-const low_charge = 30
 
 pub fn show(trek: Expedition) {
   ui.label("{clock(trek.turn)}  {trek.world.ground.at(trek.position)} m", style: Style {
@@ -27,6 +27,8 @@ pub fn show(trek: Expedition) {
   }
 
   show_sites(trek)
+  ui.label("")
+  legend.show_live()
 }
 
 pub fn show_forecast(trek: Expedition, outlooks: Forecast, query: Query) {
@@ -42,6 +44,8 @@ pub fn show_forecast(trek: Expedition, outlooks: Forecast, query: Query) {
   }
 
   show_sites(trek)
+  ui.label("")
+  legend.show_forecast(query.body)
 }
 
 fn clock(turn: Turn) -> Text {

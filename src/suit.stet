@@ -4,12 +4,15 @@ import ./terrain { Height }
 pub const full_charge = 100
 pub type Charge = Int where 0 <= it <= full_charge
 
+// At this charge or less, she is warned.
+pub const low_charge = 30
+
 // What one turn gives in sunlight, and what the heaters take in shadow.
 pub const solar_gain = 5
 pub const heater_cost = 2
 
-const step_cost = 2
-const meters_climbed_per_percent = 50
+pub const step_cost = 2
+pub const meters_climbed_per_percent = 50
 
 // What a turn's work takes from the battery.
 pub type Effort = Int where 0 <= it <= full_charge

@@ -25,7 +25,8 @@ pub fn show(edit app: App, save_file: Path) {
     handle_trek_keys(edit app, save_file)
   }
 
-  if ui.is_pressed(:char('q')) { ui.quit() }
+  if ui.is_pressed(:char('?')) { app.dialog = :briefing }
+  if ui.is_pressed(:char('q')) { dialogs.quit_or_ask(edit app) }
   if app.dialog is some(dialog) { dialogs.show(edit app, dialog) }
 }
 
@@ -40,7 +41,10 @@ fn show_trek(trek: Expedition, outlooks: Forecast, message: Str) {
     (edit frame) => timeline.draw(edit frame, outlooks, trek.position, trek.turn, none),
   )
   ui.label(message)
-  ui.label("arrows walk  space rest  d drill  t transmit  f forecast  q quit", style: palette.muted)
+  ui.label(
+    "arrows walk  space rest  d drill  t transmit  f forecast  ? help  q quit",
+    style: palette.muted,
+  )
 }
 
 fn handle_trek_keys(edit app: App, save_file: Path) {

@@ -89,3 +89,39 @@ test "the forecast screen is the same whatever the unmapped ground is" {
     expect press(edit state, keys) == press(edit other, keys)
   }
 }
+
+test "she is told when her suit is low, and when she can send what she has logged" {
+  var state = on_the_plain()
+  expect press(edit state, "ldh").contains("Earth is in view. Press t")
+  expect press(edit state, "l" + " ".repeat(21)).contains("Find sunlight!")
+}
+
+test "the whole briefing and the legend fit on a small screen" {
+  var state = App.begin(1)
+  screen = press(edit state, "")
+  expect screen.contains("Drill all 8 sample sites") and screen.contains("Press Enter")
+  expect press(edit state, "\r").contains("░░ unmapped")
+  expect press(edit state, "?").contains("This ground is seed 1.")
+}
+
+test "quitting asks first if anything would be lost" {
+  (keys, should_quit) =
+    each(("q", true), ("hq", false), ("hqy", true), ("hqny", false), ("htq", true))
+  var state = on_the_plain(), session = ui.Session.new((80, 24))
+  session.send_keys(keys)
+  _ = session.render((edit provider) => with ui.View = edit provider { show(edit state, "save") })
+  expect session.has_quit() == should_quit
+}
+
+const every_key = "hjkl dtf,.<>e?qn\r\x1b"
+
+test "any keys can be pressed on a screen of any size" (choices: List<u8>, width: u8, height: u8) {
+  var state = on_the_plain()
+  for choice in choices.first_items(12) {
+    key = Char(every_key[choice % every_key.size])
+    screen = press(edit state, "{key}", (width, height % 64))
+    if width >= 30 and height % 64 >= 8 and state.dialog is none {
+      expect screen.contains(if state.query is none { "@@" } else { "[]" })
+    }
+  }
+}
