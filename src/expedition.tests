@@ -29,7 +29,7 @@ test "a sample is drilled only at its site, and only once" {
   var trek = after([])
   expect trek.act(:drill) fails :no_site
   trek = after([:walk(:east), :drill])
-  expect trek.samples == [:logged, :in_ground] and trek.charge == 82
+  expect trek.samples == [:logged, :in_ground] and trek.charge == 72
   expect trek.act(:drill) fails :already_drilled
 }
 

@@ -17,7 +17,8 @@ pub const meters_climbed_per_percent = 50
 // What a turn's work takes from the battery.
 pub type Effort = Int where 0 <= it <= full_charge
 
-pub const drilling_effort = 12
+// This is high enough that a straight dash into a crater often fails, and the forecast matters.
+pub const drilling_effort = 22
 
 pub fn walking_effort(from: Height, to: Height) -> Effort {
   step_cost + max(to - from, 0) / meters_climbed_per_percent
