@@ -7,7 +7,7 @@ import ./expedition { Expedition, is_banked_from }
 pub table SaveProblem | message: LogLine {
   unreadable          | "the file isn't a saved expedition, or it's damaged"
   other_world         | "the file holds another expedition"
-  more_banked         | "the file has samples banked that this game lacks"
+  more_banked         | "the file has samples that this game lacks, so restart to load it"
 }
 
 // Returns none if nothing has been saved there yet.

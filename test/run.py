@@ -1,0 +1,79 @@
+#!/usr/bin/env python3
+# Plays the built program, PROGRAM, on a terminal of its own: it saves, quits and resumes.
+import fcntl
+import os
+import pty
+import re
+import select
+import struct
+import subprocess
+import termios
+import time
+
+REDRAW = "\x0c"  # Ctrl-L, so that the whole screen is sent and not just what changed
+
+
+def read(terminal, deadline):
+    """Returns the next output, or nothing once the program has closed the terminal."""
+    ready, _, _ = select.select([terminal], [], [], max(deadline - time.monotonic(), 0))
+    assert ready, "the program went quiet"
+    try:
+        return os.read(terminal, 1 << 16)
+    except OSError:
+        return b""
+
+
+def words(output):
+    """The program often moves the cursor in place of drawing a space."""
+    return re.sub(rb"(\x1b\[[0-9;?]*[A-Za-z]| )+", b" ", output)
+
+
+def play(columns, rows, steps, quit_keys):
+    """Types each group of keys and waits for the text beside it, and then quits."""
+    terminal, other_end = pty.openpty()
+    fcntl.ioctl(other_end, termios.TIOCSWINSZ, struct.pack("HHHH", rows, columns, 0, 0))
+    game = subprocess.Popen(
+        [os.environ["PROGRAM"], "--seed", "1"],
+        stdin=other_end,
+        stdout=other_end,
+        stderr=other_end,
+        env={**os.environ, "TERM": "xterm-256color"},
+        start_new_session=True,
+    )
+    os.close(other_end)
+    deadline = time.monotonic() + 50
+    try:
+        for keys, expected in steps:
+            print(f"typing {keys!r}, and waiting for {expected!r}")
+            if keys:
+                os.write(terminal, (keys + REDRAW).encode())
+            output = b""
+            while expected.encode() not in words(output):
+                more = read(terminal, deadline)
+                assert more, f"the program ended after {output[-500:]}"
+                output += more
+
+        os.write(terminal, quit_keys.encode())
+        while read(terminal, deadline):
+            pass
+        assert game.wait(10) == 0
+    finally:
+        game.kill()
+
+
+# On seed 1 there's ice 19 km east of the lander, and Earth is in view from the crater's rim.
+to_the_rim = "l" * 15 + " " * 6
+play(80, 24, [
+    ("", "Press Enter"),
+    ("\r" + to_the_rim + "llll", "Press d to drill"),
+    ("dt", "No signal"),
+    ("hhhhht", "1 new sample banked"),
+    (" q", "Quit without saving?"),
+], quit_keys="y")
+
+# This screen is large enough to show all the ground at once.
+play(300, 100, [
+    ("", "Banked 1 of 8"),
+    ("t", "0 new samples banked"),
+    ("f" + ">" * 30, "+240 turns"),
+], quit_keys="q")
