@@ -14,3 +14,23 @@
 4. A transmission banks exactly the samples that I've logged, once each. One that fails banks nothing.
 5. My game is saved only with Earth in view, and a sample that I've banked is never lost.
 6. I can always still finish the expedition.
+
+## Other rules that a player would notice
+- A cell is 1 km across, and no ground is higher than the lander's 2,000 m summit. A forecast assumes
+  that unmapped ground could have any height up to that. Beyond the edge, nothing casts a shadow.
+- A walk, a rest or a drilling takes one turn of 3 hours. A transmission, a forecast or a refused
+  action takes no time and no charge.
+- The sky repeats every 30 days, so the forecast reaches that far. The Sun is 1.8° to 3° high and
+  circles counterclockwise. Earth is 0.7° to 2.7° high, within 8° of north.
+- A turn that ends in sunlight gives 5%, and one in shadow takes 2%. A step costs 2% more, plus 1% for
+  each full 50 m climbed. Drilling costs 22%.
+- At 0% she is rescued: 10 days pass, and she is at the lander with a full suit. She keeps her map and
+  her banked samples. Samples that were only logged must be drilled again. A rescue doesn't save.
+- She maps all ground within 3 km, and ground within 18 km that's in sight from 400 m above her.
+- The live map shows the true light on mapped ground, even where a forecast would be uncertain.
+- The five ice sites and three rock sites are marked from the start. Banking them all wins.
+- Quitting loses everything since the last transmission. `q` asks first, and Ctrl-C doesn't.
+- A transmission fails if the save can't be written, or if the file holds another expedition, isn't a
+  save, or has a sample banked that this game lacks. If the disk reports a failure after it has taken
+  the save, the file is ahead of the game until the next transmission or a restart.
+- `--seed` with a file that holds another seed is refused. A new expedition needs a new file.
