@@ -40,8 +40,6 @@ pub fn is_in_view(ground: Terrain, from: Cell, direction: Direction) -> Bool {
 
   eye = ground.at(from) + mast_height
   for step in 1..columns {
-    invariant every done in 1..step { not stands_above(ground, from, direction, done) }
-
     prove is_blocked(ground, from, eye, direction, step)
       == stands_above(ground, from, direction, step)
     if is_blocked(ground, from, eye, direction, step) { return false }

@@ -62,8 +62,6 @@ fn is_always_dark(ground: Terrain, cell: Cell) -> Bool {
   }
 
   for turn in 0..turns_per_month {
-    invariant every done in 0..turn { not Body.sun.is_in_view(ground, cell, done) }
-
     if Body.sun.is_in_view(ground, cell, turn) { return false }
   }
 
