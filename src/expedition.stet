@@ -1,6 +1,7 @@
 // The game's state and rules. This module knows nothing about the screen or the disk.
 import bytes { Bytes }
 import ./chart { Chart }
+import ./sight
 import ./sky { Body, Turn, turns_per_day }
 import ./suit { Charge, Effort, full_charge }
 import ./terrain { Cell, Heading }
@@ -49,6 +50,8 @@ pub fn Expedition.new(take place: World) -> Expedition {
 }
 
 pub fn Expedition.sees(self, body: Body) -> Bool {
+  claim result == sight.is_in_view(@world.ground, @position, body.direction(@turn))
+
   body.is_in_view(@world.ground, @position, @turn)
 }
 
@@ -103,6 +106,14 @@ pub fn Expedition.act(edit self, action: Action) -> Outcome {
         or (action == :drill and @world.sites[i].cell == @position and @samples[i] == :logged)
     }
   }
+
+  // A rescue leaves her at the lander, carrying nothing. It never comes while the suit is over half
+  // full, and she can always rest.
+  claim if succeeds and result == :rescued {
+    @position == @world.lander and not @samples.has(:logged) and old @charge <= full_charge / 2
+  }
+
+  claim if action == :rest { succeeds }
 
   next = @prospect(action)
   if next.charge == 0 {
