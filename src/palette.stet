@@ -61,11 +61,12 @@ table site_marks(material: Material, sample: Sample) -> (Str, Rgb) {
 
 type Rgb = (Int, Int, Int)
 
-// Each kind of light has a color for the lowest ground, and one for the highest.
+// Each kind of light has a color for the lowest ground, and one for the highest. These ramps keep
+// their hue when a terminal rounds them to 256 colors.
 table tints(has_sun: Bool, has_earth: Bool) -> (Rgb, Rgb) {
   true  | true  => ((120, 118, 112), (255, 253, 240))
-  true  | false => ((125, 85, 25), (255, 205, 110))
-  false | true  => ((12, 28, 70), (70, 115, 195))
+  true  | false => ((135, 95, 15), (255, 215, 135))
+  false | true  => ((5, 25, 85), (45, 110, 205))
   false | false => ((0, 0, 4), (66, 62, 76))
 }
 
