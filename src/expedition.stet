@@ -4,7 +4,7 @@ import ./chart { Chart }
 import ./sight
 import ./sky { Body, Turn, turns_per_day }
 import ./suit { Charge, Effort, full_charge }
-import ./terrain { Cell, Heading }
+import ./terrain { Cell, Heading, Terrain }
 import ./world { World }
 
 pub const rescue_days = 10
@@ -27,6 +27,16 @@ pub type Expedition {
   claim @chart.fits(@world.ground)
   // She is never left stranded with a flat suit.
   claim @charge > 0
+  // Nothing that she does changes the world, takes back a banked sample or erases part of her map.
+  claim every method { keeps_gains(old self, self) }
+
+pub spec fn keeps_gains(before: Expedition, after: Expedition) -> Bool {
+  after.world == before.world
+    and (every i, sample in before.samples { sample != :banked or after.samples[i] == :banked })
+    and (every i, height in before.chart.heights {
+      height is none or after.chart.heights[i] == height
+    })
+}
 
 pub Expedition is Bytes { is_saved = true }
 
@@ -43,6 +53,10 @@ pub table Refusal | message: Str {
 }
 
 pub fn Expedition.new(take place: World) -> Expedition {
+  claim result.world == old place and result.position == result.world.lander
+  claim result.turn == 0 and result.charge == 100 and result.rescues == 0
+  claim every sample in result.samples { sample == :in_ground }
+
   var map = Chart.blank()
   map.survey(place.ground, place.lander)
   samples = List.filled(place.sites.size, Sample.in_ground)
@@ -61,6 +75,9 @@ pub fn Expedition.is_complete(self) -> Bool { @samples.all(sample => sample == :
 
 // The index of the site that she stands on.
 pub fn Expedition.site_here(self) -> Size? {
+  claim (result is none) == every site in @world.sites { site.cell != @position }
+  claim if result is some(i) { i < @world.sites.size and @world.sites[i].cell == @position }
+
   @world.sites.find_where(site => site.cell == @position)
 }
 
@@ -68,6 +85,12 @@ pub fn Expedition.site_here(self) -> Size? {
 pub data Prospect { position: Cell, charge: Charge }
 
 pub fn Expedition.prospect(self, action: Action) -> Prospect {
+  claim succeeds == @allows(action)
+  claim if succeeds {
+    result.position == destination(@position, action)
+      and result.charge == max(@charge_left(action), 0)
+  }
+
   ground = @world.ground
   (position, effort): (Cell, Effort) = match action {
     :rest => (@position, 0)
@@ -87,7 +110,26 @@ pub fn Expedition.prospect(self, action: Action) -> Prospect {
 }
 
 pub fn Expedition.act(edit self, action: Action) -> Outcome {
+  claim succeeds == (old self).allows(action)
   claim if fails { identical(self, old self) }
+
+  // She is rescued exactly when the action would leave her suit flat.
+  claim if succeeds {
+    (result == :rescued) == ((old self).charge_left(action) <= 0)
+  }
+
+  // Otherwise it takes one turn, and leaves her where she asked to be, at the stated price.
+  claim if succeeds and result == :done {
+    @turn == old @turn + 1
+      and @position == destination(old @position, action)
+      and @charge == (old self).charge_left(action)
+      and @rescues == old @rescues
+  }
+
+  // Drilling logs the sample at her feet, and no other.
+  claim if succeeds and result == :done and action == :drill {
+    (old self).site_here() is some(site) and @samples == (old @samples).with_item_at(site, :logged)
+  }
 
   // Short of a rescue, a turn in shadow always drains her suit, and a rest in sunlight charges it.
   claim if succeeds and result == :done and not @sees(:sun) { @charge < old @charge }
@@ -115,6 +157,11 @@ pub fn Expedition.act(edit self, action: Action) -> Outcome {
 
   claim if action == :rest { succeeds }
 
+  // It takes ten days, fills her suit and is counted.
+  claim if succeeds and result == :rescued {
+    @turn == old @turn + 80 and @charge == 100 and @rescues == old @rescues + 1
+  }
+
   next = @prospect(action)
   if next.charge == 0 {
     @rescue()
@@ -127,6 +174,42 @@ pub fn Expedition.act(edit self, action: Action) -> Outcome {
   @charge = next.charge
   @turn += 1
   :done
+}
+
+// The next four say what an action does in the words and numbers of NOTES.md. They share no
+// constant or table with the code, so that a slip in one of those breaks a claim.
+
+// This is none if she would leave the survey area.
+pub spec fn destination(from: Cell, action: Action) -> Cell? {
+  match action {
+    :walk(:north) => if from.y > 0 { Cell { x: from.x, y: from.y - 1 } } else { none }
+    :walk(:east) => if from.x < 59 { Cell { x: from.x + 1, y: from.y } } else { none }
+    :walk(:south) => if from.y < 39 { Cell { x: from.x, y: from.y + 1 } } else { none }
+    :walk(:west) => if from.x > 0 { Cell { x: from.x - 1, y: from.y } } else { none }
+    :rest | :drill => from
+  }
+}
+
+// She can't walk off the edge, or drill where there's no sample in the ground.
+pub spec fn Expedition.allows(self, action: Action) -> Bool {
+  destination(@position, action) is not none
+    and (action != :drill or (@site_here() is some(site) and @samples[site] == :in_ground))
+}
+
+// What an action that begins at `turn` adds to her charge. The light that counts is where it ends.
+pub spec fn charge_gain(ground: Terrain, from: Cell, turn: Int, action: Action) -> Int {
+  to = destination(from, action) else from
+  work = match action {
+    :walk(_) => 2 + max(ground.at(to) - ground.at(from), 0) / 50
+    :rest => 0
+    :drill => 22
+  }
+
+  (if Body.sun.is_in_view(ground, to, (turn + 1).floor_mod(240)) { 5 } else { -2 }) - work
+}
+
+pub spec fn Expedition.charge_left(self, action: Action) -> Int {
+  min(@charge + charge_gain(@world.ground, @position, @turn, action), 100)
 }
 
 // The samples that she hadn't sent spoil, and can be drilled again.
