@@ -1,0 +1,217 @@
+// Reads the screen back as a player would, and compares all that it says with the ground itself.
+// The tests use generated ground, where the Sun and Earth differ and the light changes every turn.
+import system { FakeDisk, FakeLog }
+import extra/term_ui as ui
+import extra/tui { Style }
+import ./app { App }
+import ./expedition { Expedition }
+import ./forecast { Outlook }
+import ./sky { Body, Turn }
+import ./terrain { Cell, Terrain, cell_at }
+import ./view
+import ./world
+import ./fixtures
+
+with Fs, Disk, FileInfo, FileControl = FakeDisk.new(), Log = FakeLog.new()
+
+// What the sidebar, and the strips and messages, take from the map.
+const columns_beside_map = 26
+const rows_below_map = 5
+
+const small = (80, 24)
+const large = (161, 49)  // This shows all the ground, with a margin.
+
+data Screen { rows: List<List<(Char, Style)>> }
+
+fn press(edit state: App, keys: Str, size: (Int, Int) = small) -> Screen {
+  var session = ui.Session.new(size)
+  session.send_keys(keys, uses_alt: false)
+  frame = session.render((edit provider) => with ui.View = edit provider {
+    view.show(edit state, "save")
+  })
+
+  rows = frame.runs().map(runs => {
+    var row = runs.flat_map(run => run.text.char_list().map(char => (char, run.style)))
+    row.grow_to(size.0, (' ', Style {}))
+    row
+  })
+
+  Screen { rows }
+}
+
+fn Screen.text(self, row: Size, column: Size, width: Size) -> Text {
+  @rows[row][column..column + width].map(((char, _)) => "{char}").join("")
+}
+
+// A cell of the map, as it's drawn.
+data Square { glyphs: Text, style: Style }
+
+// Places each square by counting from the one that shows `marker`, which stands for `anchor`.
+fn Screen.map(self, marker: Str, anchor: Cell) -> Map<Cell, Square> {
+  var drawn = List<(Int, Int, Square)>()
+  for y in 0..@rows.size - rows_below_map {
+    for x in 0..(@rows[y].size - columns_beside_map) / 2 {
+      drawn.push((x, y, Square { glyphs: @text(y, 2 * x, 2), style: @rows[y][2 * x].1 }))
+    }
+  }
+
+  (marker_x, marker_y, _) =
+    drawn.first_where(((_, _, square)) => square.glyphs == marker) else panic("there's no marker")
+  var squares = Map<Cell, Square>()
+  for (x, y, square) in drawn {
+    if cell_at(anchor.x + x - marker_x, anchor.y + y - marker_y) is some(cell) {
+      squares[cell] = square
+    } else {
+      expect square.glyphs == "  "
+    }
+  }
+
+  squares
+}
+
+type Hue = white | amber | blue | black
+
+fn Square.hue(self) -> Hue {
+  :rgb(red, _, blue) = @style.background else panic("the ground has no color")
+  warmth = Int(red) - Int(blue)
+  if warmth > 50 { return :amber }
+  if warmth < -50 { return :blue }
+  if red > 100 { :white } else { :black }
+}
+
+// How README.md says that ground looks.
+table look(has_sun: Bool, has_earth: Bool) -> (Str, Hue) {
+  true  | true  => (".'", :white)
+  true  | false => (". ", :amber)
+  false | true  => (" '", :blue)
+  false | false => ("  ", :black)
+}
+
+fn Square.shows_light(self, has_sun: Bool, has_earth: Bool) -> Bool {
+  (glyphs, hue) = look(has_sun, has_earth)
+  @glyphs == glyphs and @hue() == hue
+}
+
+fn site_marker(trek: Expedition, index: Size) -> Text {
+  mark = match trek.samples[index] {
+    :in_ground => if trek.world.sites[index].material == :ice { "*" } else { "o" }
+    :logged => "+"
+    :banked => "="
+  }
+
+  "{mark}{index + 1}"
+}
+
+// Checks the squares that show a marker or unmapped ground, and returns the rest.
+fn Screen.bare_ground(self, trek: Expedition, cursor: Cell? = none) -> Map<Cell, Square> {
+  squares = if cursor is some(cell) { @map("[]", cell) } else { @map("@@", trek.position) }
+  var bare = Map<Cell, Square>()
+  for cell, square in squares {
+    if cell == cursor { continue }
+    if cell == trek.position {
+      expect square.glyphs == "@@"
+    } else if square.style.reverse {
+      // This points to a site that's out of sight, from the nearest square.
+      site = trek.world.sites[Int(square.glyphs[1] - '1')].cell
+      expect cell != site and squares.keys().min_by(shown => shown.distance(site)) == cell
+    } else if trek.world.sites.find_where(site => site.cell == cell) is some(index) {
+      expect square.glyphs == site_marker(trek, index)
+    } else if cell == trek.world.lander {
+      expect square.glyphs == "/\\"
+    } else if trek.chart.at(cell) is none {
+      expect square.glyphs == "░░"
+    } else {
+      bare[cell] = square
+    }
+  }
+
+  bare
+}
+
+// She has wandered from the lander, so neither her cell nor the turn is the one she began with.
+fn under_way(seed: u32) -> App {
+  var state = App { trek: Expedition.new(world.generate(seed)) }
+  for heading in [terrain.Heading.south, :west] {
+    for _ in 0..6 { _ = state.trek.act(:walk(heading)) }
+  }
+
+  state
+}
+
+// What a forecast should say of a mapped cell.
+data Bounds { lowest: Terrain, highest: Terrain }
+
+fn Bounds.of(trek: Expedition) -> Bounds {
+  Bounds {
+    lowest: Terrain { heights: trek.chart.heights.map(height => height else 0) },
+    highest: Terrain { heights: trek.chart.heights.map(height => height else 2000) },
+  }
+}
+
+fn Bounds.verdict(self, body: Body, cell: Cell, turn: Turn) -> Outlook {
+  if body.is_in_view(@highest, cell, turn) { return :clear }
+  if body.is_in_view(@lowest, cell, turn) { :uncertain } else { :blocked }
+}
+
+// The keys that open the forecast for a body, some turns ahead.
+fn forecast_keys(body: Body, lead: Int) -> Text {
+  "f{if body == :earth { "e" } else { "" }}{">".repeat((lead - 1) / 8)}{".".repeat((lead - 1) % 8)}"
+}
+
+test "the live map shows the light that falls on each mapped cell now" {
+  (seed, size) = each((u32(1), small), (u32(2), large))
+  var state = under_way(seed)
+  squares = press(edit state, "", size).bare_ground(state.trek)
+  ground = state.trek.world.ground
+  for cell, square in squares {
+    expect square.shows_light(
+      Body.sun.is_in_view(ground, cell, 12),
+      Body.earth.is_in_view(ground, cell, 12),
+    )
+  }
+
+  expect Hue.all.all(hue => squares.any((_, square) => square.hue() == hue))
+}
+
+test "the forecast map is for the body and the turn that she asked for" {
+  (body, lead, size) = each(
+    (Body.sun, 1, small),
+    (Body.sun, 75, large),
+    (Body.earth, 2, large),
+    (Body.earth, 43, small),
+  )
+  var state = under_way(1), seen = Set<Outlook>()
+  cursor = Cell { x: state.trek.position.x + 2, y: state.trek.position.y - 1 }
+  screen = press(edit state, forecast_keys(body, lead) + "llk", size)
+  bounds = Bounds.of(state.trek)
+  for cell, square in screen.bare_ground(state.trek, cursor) {
+    verdict = bounds.verdict(body, cell, 12 + lead)
+    seen.add(verdict)
+    match verdict {
+      :clear => expect square.shows_light(body == :sun, body == :earth)
+      :blocked => expect square.shows_light(false, false)
+      :uncertain => expect square.glyphs == "? "
+    }
+  }
+
+  expect seen.size == 3
+}
+
+test "when the time comes, the live map bears out the forecast map" {
+  (body, mark) = each((Body.sun, "."), (:earth, "'"))
+  var state = App { trek: Expedition.new(world.generate(3)) }
+  foretold = press(edit state, forecast_keys(body, 50)).bare_ground(state.trek, state.trek.position)
+  for _ in 0..50 { state.act(:rest) }
+  live = press(edit state, "f").bare_ground(state.trek)
+
+  expect foretold.count((_, square) => square.glyphs != "? ") > 200
+  for cell, square in foretold {
+    expect square.glyphs == "? " or square.glyphs.contains(mark) == live[cell].glyphs.contains(mark)
+  }
+}
+
+test "a site's marker follows its sample" {
+  var state = App { trek: fixtures.with_ice() }
+  expect press(edit state, "").map("@@", fixtures.lander)[Cell { x: 31, y: 20 }].glyphs == "+1"
+  expect press(edit state, "t").map("@@", fixtures.lander)[Cell { x: 31, y: 20 }].glyphs == "=1"
+}
