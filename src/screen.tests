@@ -215,3 +215,106 @@ test "a site's marker follows its sample" {
   expect press(edit state, "").map("@@", fixtures.lander)[Cell { x: 31, y: 20 }].glyphs == "+1"
   expect press(edit state, "t").map("@@", fixtures.lander)[Cell { x: 31, y: 20 }].glyphs == "=1"
 }
+
+// The strips begin at this column of these rows, on a small screen.
+const strip_column = 6
+const day_row = 21
+
+table strip_row(body: Body) -> (Size, Str) {
+  :sun   => (19, "Sun   ")
+  :earth => (20, "Earth ")
+}
+
+table wording(verdict: Outlook) -> (Str, Str) {
+  :clear     => ("▆", "in view")
+  :blocked   => ("_", "hidden")
+  :uncertain => ("?", "uncertain")
+}
+
+// Checks the strips and the days under them, given the turn of their first column.
+fn Screen.check_timeline(self, trek: Expedition, cell: Cell, first: Turn) {
+  bounds = Bounds.of(trek)
+  width = small.0 - strip_column
+  for body in Body.all {
+    (row, title) = strip_row(body)
+    marks = List.filled_by(width, i => wording(bounds.verdict(body, cell, first + i)).0)
+    expect @text(row, 0, small.0) == title + marks.join("")
+  }
+
+  days = @text(day_row, strip_column, width)
+  for i, byte in days.bytes {
+    if byte != '^' { expect (byte == '\'') == ((first + i) % 8 == 0) }
+    if byte == '\'' {
+      (number, _) = days[i + 1..].cut(' ')
+      if not number.contains("^") {
+        expect number == "{(first + i) / 8 + 1}" or (number == "" and i + 3 > width)
+      }
+    }
+  }
+}
+
+// The text of the sidebar's row, on a small screen.
+fn Screen.sidebar(self, row: Size) -> Text { @text(row, 55, 25).trim_end() }
+
+fn clock(turn: Turn) -> Text { "Day {turn / 8 + 1}, {(turn * 3 % 24).zero_pad(2)}:00" }
+
+test "as she walks, the instruments tell of her cell now, and the strips of the turns to come" {
+  var state = under_way(1), seen = Set<(Body, Bool)>()
+  for key in "hhhhhhhkkkkkkkk".chars {
+    screen = press(edit state, "{key}")
+    trek = state.trek
+    expect screen.sidebar(0) == "{clock(trek.turn)}  {trek.world.ground.at(trek.position)} m"
+    expect screen.sidebar(1).ends_with(" {trek.charge}%")
+    for (row, body) in [(3, Body.sun), (4, Body.earth)] {
+      is_in_view = body.is_in_view(trek.world.ground, trek.position, trek.turn)
+      seen.add((body, is_in_view))
+      expect screen.sidebar(row).starts_with(strip_row(body).1)
+      expect screen.sidebar(row).ends_with(if is_in_view { "in view" } else { "hidden" })
+    }
+
+    screen.check_timeline(trek, trek.position, trek.turn + 1)
+  }
+
+  expect seen.size == 4
+}
+
+test "the forecast's sidebar and strips are for the cell and the turn that she asked for" {
+  var state = under_way(1), seen = Set<Outlook>()
+  cursor = Cell { x: state.trek.position.x - 2, y: state.trek.position.y + 1 }
+  bounds = Bounds.of(state.trek)
+  _ = press(edit state, "fhhj")
+  for lead in 1..=240 by 9 {
+    screen = press(edit state, if lead == 1 { "" } else { ">." })
+    expect screen.sidebar(0).starts_with("Sun forecast +{lead} turn")
+    expect screen.sidebar(1) == clock(12 + lead)
+    expect screen.sidebar(2) == "3 steps away, {state.trek.world.ground.at(cursor)} m"
+    for (row, body) in [(3, Body.sun), (4, Body.earth)] {
+      verdict = bounds.verdict(body, cursor, 12 + lead)
+      seen.add(verdict)
+      elevation = body.angles(12 + lead).elevation.to_fixed(1)
+      expect screen.sidebar(row).starts_with(strip_row(body).1)
+      expect screen.sidebar(row).ends_with("{elevation}°  {wording(verdict).1}")
+    }
+
+    marked = screen.text(day_row, 0, small.0).find('^') else panic("no turn is marked")
+    screen.check_timeline(state.trek, cursor, 12 + lead - (marked - strip_column))
+  }
+
+  expect seen.size == 3
+}
+
+test "each step does to her charge what the sidebar said it would" {
+  var state = under_way(2)
+  for key in "hhhjjj".chars {
+    prices = press(edit state, "{key}").sidebar(2)
+    var expected = "Step"
+    for (arrow, keys) in [("↑", "\x1b[A"), ("→", "\x1b[C"), ("↓", "\x1b[B"), ("←", "\x1b[D")] {
+      var tried = copy state
+      _ = press(edit tried, keys)
+      change = tried.trek.charge - state.trek.charge
+      expected.add(" {arrow}{if change < 0 { "" } else { "+" }}{change}")
+    }
+
+    expect prices == expected
+  }
+}

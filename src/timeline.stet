@@ -28,7 +28,15 @@ pub fn draw(edit frame: Frame, outlooks: Forecast, cell: Cell, now: Turn, marked
 
   frame.put(0, 2, "Day", palette.muted)
   for turn in first.round_up(turns_per_day)..first + width by turns_per_day {
-    frame.put(label_width + turn - first, 2, "'{sky.day(turn)}", palette.muted)
+    (column, label) = (label_width + turn - first, "'{sky.day(turn)}")
+
+    // A number that the edge cut short would name the wrong day.
+    frame.put(
+      column,
+      2,
+      if column + label.size <= frame.columns { label } else { "'" },
+      palette.muted,
+    )
   }
 
   if marked is some(turn) {
