@@ -2,7 +2,7 @@
 import extra/tui { Frame }
 import ./app { Query }
 import ./expedition { Expedition }
-import ./forecast { Forecast }
+import ./forecast { Forecast, Outlook }
 import ./palette { Tile }
 import ./sky { Body }
 import ./terrain { Cell, cell_at, columns, rows }
@@ -35,8 +35,15 @@ fn Window.put(self, edit frame: Frame, cell: Cell, tile: Tile) {
   frame.put(2 * (cell.x - @left), cell.y - @top, tile.glyphs, tile.style)
 }
 
+// This has its own name so that a claim can tell the ground from the markers on it.
+fn Window.put_ground(self, edit frame: Frame, cell: Cell, tile: Tile) {
+  @put(edit frame, cell, tile)
+}
+
 // Shows the light that really falls on the mapped ground now.
 pub fn draw_live(edit frame: Frame, trek: Expedition) {
+  claim before Window.put_ground(_, _, cell, tile) { tile.glyphs == live_glyphs(trek, cell) }
+
   draw(edit frame, trek, none, cell => {
     height = trek.chart.at(cell) else return palette.unmapped
     has_sun = Body.sun.is_in_view(trek.world.ground, cell, trek.turn)
@@ -45,7 +52,27 @@ pub fn draw_live(edit frame: Frame, trek: Expedition) {
   })
 }
 
+spec fn live_glyphs(trek: Expedition, cell: Cell) -> Str {
+  if trek.chart.at(cell) is none { return "░░" }
+  has_sun = Body.sun.is_in_view(trek.world.ground, cell, trek.turn)
+  has_earth = Body.earth.is_in_view(trek.world.ground, cell, trek.turn)
+  match (has_sun, has_earth) {
+    (true, true) => ".'"
+    (true, false) => ". "
+    (false, true) => " '"
+    (false, false) => "  "
+  }
+}
+
 pub fn draw_forecast(edit frame: Frame, trek: Expedition, outlooks: Forecast, query: Query) {
+  proved require outlooks == Forecast.new(trek.chart)
+
+  // Each cell has its own forecast, for the body and the turn that she asked about.
+  claim before Window.put_ground(_, _, cell, tile) {
+    asked = query.body.direction(trek.turn + query.turns_ahead)
+    tile.glyphs == forecast_glyphs(query.body, outlooks.outlook(cell, asked))
+  }
+
   direction = query.body.direction(trek.turn + query.turns_ahead)
   draw(edit frame, trek, query.cursor, cell => {
     (some(outlook), some(height)) =
@@ -54,12 +81,21 @@ pub fn draw_forecast(edit frame: Frame, trek: Expedition, outlooks: Forecast, qu
   })
 }
 
+spec fn forecast_glyphs(body: Body, outlook: Outlook?) -> Str {
+  match outlook {
+    some(:clear) => if body == :sun { ". " } else { " '" }
+    some(:blocked) => "  "
+    some(:uncertain) => "? "
+    none => "░░"
+  }
+}
+
 fn draw(edit frame: Frame, trek: Expedition, cursor: Cell?, ground_tile: fn(Cell) -> Tile) {
   if frame.columns < 2 or frame.rows == 0 { return }
   window = Window.around(cursor else trek.position, frame)
   for y in window.top..window.top + window.height {
     for x in window.left..window.left + window.width {
-      if cell_at(x, y) is some(cell) { window.put(edit frame, cell, ground_tile(cell)) }
+      if cell_at(x, y) is some(cell) { window.put_ground(edit frame, cell, ground_tile(cell)) }
     }
   }
 

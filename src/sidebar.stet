@@ -13,6 +13,11 @@ import ./terrain { Cell, Heading }
 const gauge_width = 12
 
 pub fn show(trek: Expedition) {
+  // "In view" and "hidden" are true of where she stands now.
+  claim before show_body(body, turn, outlook) {
+    turn == trek.turn and outlook == if trek.sees(body) { Outlook.clear } else { Outlook.blocked }
+  }
+
   ui.label("{clock(trek.turn)}  {trek.world.ground.at(trek.position)} m", style: Style {
     bold: true,
   })
@@ -32,6 +37,14 @@ pub fn show(trek: Expedition) {
 }
 
 pub fn show_forecast(trek: Expedition, outlooks: Forecast, query: Query) {
+  proved require outlooks == Forecast.new(trek.chart)
+
+  // Each verdict is for the cell and the turn that she asked about.
+  claim before show_body(body, asked, outlook) {
+    asked == trek.turn + query.turns_ahead
+      and outlook == outlooks.outlook(query.cursor, body.direction(asked))
+  }
+
   turn = trek.turn + query.turns_ahead
   lead = query.turns_ahead.with_noun("turn", "turns")
   ui.label("{query.body.title} forecast +{lead}", style: palette.body(query.body))

@@ -11,35 +11,52 @@ const label_width = 6
 
 // The strips begin with the turn after `now`, and scroll if need be to show the `marked` one.
 pub fn draw(edit frame: Frame, outlooks: Forecast, cell: Cell, now: Turn, marked: Turn?) {
+  claim before draw_strip(_, source, place, _, start) {
+    source == outlooks and place == cell and (start == now + 1 or marked is not none)
+  }
+
   width = frame.columns - label_width
   first = if marked is some(turn) { max(now + 1, turn - width * 3 / 4) } else { now + 1 }
-  for row, body in Body.all {
-    frame.put(0, row, body.title, palette.muted)
-    for offset in 0..width {
-      outlook = outlooks.outlook(cell, body.direction(first + offset)) else {
-        frame.put(label_width, row, "No forecast: this ground isn't mapped.", palette.muted)
-        break
-      }
-
-      tile = palette.strip(body, outlook)
-      frame.put(label_width + offset, row, tile.glyphs, tile.style)
-    }
-  }
+  for body in Body.all { draw_strip(edit frame, outlooks, cell, body, first) }
 
   frame.put(0, 2, "Day", palette.muted)
   for turn in first.round_up(turns_per_day)..first + width by turns_per_day {
     (column, label) = (label_width + turn - first, "'{sky.day(turn)}")
 
     // A number that the edge cut short would name the wrong day.
-    frame.put(
-      column,
-      2,
-      if column + label.size <= frame.columns { label } else { "'" },
-      palette.muted,
-    )
+    fits = column + label.size <= frame.columns
+    frame.put(column, 2, if fits { label } else { "'" }, palette.muted)
   }
 
   if marked is some(turn) {
     frame.put(label_width + turn - first, 2, "^", Style { reverse: true })
+  }
+}
+
+fn draw_strip(edit frame: Frame, outlooks: Forecast, cell: Cell, body: Body, first: Turn) {
+  // Each column has the forecast for its own turn.
+  claim before Frame.put(_, column, _, text, _) {
+    if column >= label_width {
+      match outlooks.outlook(cell, body.direction(first + column - label_width)) {
+        some(:clear) => text == "▆"
+        some(:blocked) => text == "_"
+        some(:uncertain) => text == "?"
+        none => text.starts_with("No forecast")
+      }
+    }
+  }
+
+  row = Int(body)
+  frame.put(0, row, body.title, palette.muted)
+  for offset in 0..frame.columns - label_width {
+    outlook = outlooks.outlook(cell, body.direction(first + offset)) else return frame.put(
+      label_width,
+      row,
+      "No forecast: this ground isn't mapped.",
+      palette.muted,
+    )
+
+    tile = palette.strip(body, outlook)
+    frame.put(label_width + offset, row, tile.glyphs, tile.style)
   }
 }

@@ -31,6 +31,11 @@ pub fn show(edit app: App, save_file: Path) {
 }
 
 fn show_trek(trek: Expedition, outlooks: Forecast, message: Str) {
+  proved require outlooks == Forecast.new(trek.chart)
+  claim before timeline.draw(_, given, cell, now, marked) {
+    given == outlooks and cell == trek.position and now == trek.turn and marked is none
+  }
+
   ui.row(height: :fill, gap: 1, () => {
     ui.canvas((edit frame) => map_view.draw_live(edit frame, trek))
     ui.column(width: :fixed(sidebar_width), () => sidebar.show(trek))
@@ -56,6 +61,14 @@ fn handle_trek_keys(edit app: App, save_file: Path) {
 }
 
 fn show_forecast(trek: Expedition, outlooks: Forecast, query: Query) {
+  proved require outlooks == Forecast.new(trek.chart)
+  claim before timeline.draw(_, given, cell, now, marked) {
+    given == outlooks
+      and cell == query.cursor
+      and now == trek.turn
+      and marked == trek.turn + query.turns_ahead
+  }
+
   turn = trek.turn + query.turns_ahead
   ui.row(height: :fill, gap: 1, () => {
     ui.canvas((edit frame) => map_view.draw_forecast(edit frame, trek, outlooks, query))
