@@ -1,6 +1,7 @@
 // The state of the interface, and what the player can do to it.
 import io
-import ./expedition { Action, Expedition }
+import ./expedition { Expedition }
+import ./movement { Action }
 import ./radio
 import ./sky { Body, Turn, turns_per_month }
 import ./suit { low_charge }

@@ -1,10 +1,11 @@
 // The game's state and rules. This module knows nothing about the screen or the disk.
 import bytes { Bytes }
 import ./chart { Chart }
+import ./movement { Action, Prospect, charge_gain, destination }
 import ./sight
 import ./sky { Body, Turn, turns_per_day }
-import ./suit { Charge, Effort, full_charge }
-import ./terrain { Cell, Heading, Terrain }
+import ./suit { Charge, full_charge }
+import ./terrain { Cell }
 import ./world { World }
 
 pub const rescue_days = 10
@@ -39,9 +40,6 @@ pub spec fn keeps_gains(before: Expedition, after: Expedition) -> Bool {
 }
 
 pub Expedition is Bytes { is_saved = true }
-
-// Each of these takes one turn.
-pub type Action = walk(Heading) | rest | drill
 
 pub type Outcome = done | rescued
 
@@ -81,9 +79,6 @@ pub fn Expedition.site_here(self) -> Size? {
   @world.sites.find_where(site => site.cell == @position)
 }
 
-// Where an action would leave her, and with how much charge.
-pub data Prospect { position: Cell, charge: Charge }
-
 pub fn Expedition.prospect(self, action: Action) -> Prospect {
   claim succeeds == @allows(action)
   claim if succeeds {
@@ -91,22 +86,12 @@ pub fn Expedition.prospect(self, action: Action) -> Prospect {
       and result.charge == max(@charge_left(action), 0)
   }
 
-  ground = @world.ground
-  (position, effort): (Cell, Effort) = match action {
-    :rest => (@position, 0)
-    :drill => {
-      site = @site_here() else fail Refusal.no_site
-      if @samples[site] != :in_ground { fail Refusal.already_drilled }
-      (@position, suit.drilling_effort)
-    }
-    :walk(heading) => {
-      next = @position.neighbor(heading) else fail Refusal.at_edge
-      (next, suit.walking_effort(ground.at(@position), ground.at(next)))
-    }
+  if action == :drill {
+    site = @site_here() else fail Refusal.no_site
+    if @samples[site] != :in_ground { fail Refusal.already_drilled }
   }
 
-  is_sunlit = Body.sun.is_in_view(ground, position, @turn + 1)
-  Prospect { position, charge: suit.after_turn(@charge, effort, is_sunlit) }
+  movement.prospect(@world.ground, @position, @charge, @turn, action) else fail Refusal.at_edge
 }
 
 pub fn Expedition.act(edit self, action: Action) -> Outcome {
@@ -176,36 +161,10 @@ pub fn Expedition.act(edit self, action: Action) -> Outcome {
   :done
 }
 
-// The next four say what an action does in the words and numbers of NOTES.md. They share no
-// constant or table with the code, so that a slip in one of those breaks a claim.
-
-// This is none if she would leave the survey area.
-pub spec fn destination(from: Cell, action: Action) -> Cell? {
-  match action {
-    :walk(:north) => if from.y > 0 { Cell { x: from.x, y: from.y - 1 } } else { none }
-    :walk(:east) => if from.x < 59 { Cell { x: from.x + 1, y: from.y } } else { none }
-    :walk(:south) => if from.y < 39 { Cell { x: from.x, y: from.y + 1 } } else { none }
-    :walk(:west) => if from.x > 0 { Cell { x: from.x - 1, y: from.y } } else { none }
-    :rest | :drill => from
-  }
-}
-
 // She can't walk off the edge, or drill where there's no sample in the ground.
 pub spec fn Expedition.allows(self, action: Action) -> Bool {
   destination(@position, action) is not none
     and (action != :drill or (@site_here() is some(site) and @samples[site] == :in_ground))
-}
-
-// What an action that begins at `turn` adds to her charge. The light that counts is where it ends.
-pub spec fn charge_gain(ground: Terrain, from: Cell, turn: Int, action: Action) -> Int {
-  to = destination(from, action) else from
-  work = match action {
-    :walk(_) => 2 + max(ground.at(to) - ground.at(from), 0) / 50
-    :rest => 0
-    :drill => 22
-  }
-
-  (if Body.sun.is_in_view(ground, to, (turn + 1).floor_mod(240)) { 5 } else { -2 }) - work
 }
 
 pub spec fn Expedition.charge_left(self, action: Action) -> Int {

@@ -1,5 +1,6 @@
 // A small world whose light is easy to work out by hand.
-import ./expedition { Action, Expedition }
+import ./expedition { Expedition }
+import ./movement { Action }
 import ./terrain { Cell, Terrain }
 import ./world { Site, World }
 

@@ -1,5 +1,6 @@
 // A player who knows all the ground, to show that generated worlds can be won.
-import ./expedition { Action, Expedition }
+import ./expedition { Expedition }
+import ./movement { Action }
 import ./sky { Body, Turn, turns_per_month }
 import ./suit { Charge }
 import ./terrain { Cell, Heading, cell_count, cells }
