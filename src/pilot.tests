@@ -1,6 +1,7 @@
 // A player who knows all the ground, to show that generated worlds can be won.
 import ./expedition { Expedition }
 import ./movement { Action }
+import ./planner { Planner }
 import ./sky { Body, Turn, turns_per_month }
 import ./suit { Charge }
 import ./terrain { Cell, Heading, cell_count, cells }
@@ -102,4 +103,15 @@ test "a whole expedition can be finished with no rescue" {
   var trek = Expedition.new(world.generate(each(1, 2)))
   for site in 0..trek.samples.size { expect fetch(edit trek, site, reserve: 90) }
   expect trek.is_complete() and trek.rescues == 0
+}
+
+test "the program's planner finds routes that pass, and are as quick as the pilot's" {
+  set_time_limit(120s)
+  place = world.generate(each(4, 5))
+  var search = Planner.new(place.ground, place.lander)
+  for site in place.sites {
+    found = search.route_to(site.cell) else panic("there's no route")
+    expect found.fetches(place.ground, place.lander, site.cell)
+    expect plan(Expedition.new(place), site.cell, reserve: 1)?.size == found.stops.size - 1
+  }
 }
