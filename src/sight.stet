@@ -2,7 +2,7 @@
 //
 // A line advances in steps, each of which takes it to the next row or column of cells. There it
 // passes between two neighboring cells, and the ground slopes evenly from one to the other.
-import ./terrain { Cell, Height, Terrain, cell_at, cell_count, columns, max_height }
+import ./terrain { Cell, Height, Terrain, cell_at, cell_count, columns }
 
 // Positions are in these fractions of a cell, and heights in these fractions of a meter.
 pub const scale = 256
@@ -105,7 +105,7 @@ fn is_blocked(ground: Terrain, from: Cell, eye: Int, direction: Direction, step:
 
 // Nothing ever hides the sky from the highest ground.
 pub proof fn summit_sees_all(ground: Terrain, summit: Cell, direction: Direction) {
-  require ground.at(summit) == max_height and direction.rise >= 0
+  require ground.is_summit(summit) and direction.rise >= 0
 
   claim is_in_view(ground, summit, direction)
 }

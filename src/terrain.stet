@@ -51,6 +51,9 @@ pub fn Terrain.at(self, cell: Cell) -> Height { @heights[cell.index()] }
 
 pub fn Terrain.set(edit self, cell: Cell, height: Height) { @heights[cell.index()] = height }
 
+// Whether no ground is higher than this cell.
+pub fn Terrain.is_summit(self, cell: Cell) -> Bool { @heights.all(height => height <= @at(cell)) }
+
 expect Cell { x: 0, y: 0 }.neighbor(:west) is none
 expect Cell { x: 3, y: 5 }.neighbor(:north) == Cell { x: 3, y: 4 }
 

@@ -1,10 +1,15 @@
 // What stays the same throughout an expedition: the ground, the lander and the sample sites.
 import random { Rng }
 import ./landscape { Landscape }
+import ./planner { Planner }
+import ./route { Route }
 import ./sky { Body, Turn, turns_per_month }
 import ./terrain { Cell, Terrain, cells }
 
 const rock_site_count = 3
+
+// The sidebar has room for this many.
+pub const max_sites = 8
 
 // Rock is taken from open ground at least this high, in meters.
 const lowest_rock = 1200
@@ -21,7 +26,48 @@ pub data World {
   sites: List<Site>,
 }
 
+// What every world that's played has to satisfy, whether it was generated or loaded.
+pub spec fn World.is_fair(self) -> Bool {
+  @is_laid_out_well()
+    and (every site in @sites {
+      site.material != :ice
+        or every turn: Turn { not Body.sun.is_in_view(@ground, site.cell, turn) }
+    })
+    and any routes: List<Route> { @is_covered_by(routes) }
+}
+
+// The lander is on the summit, and each site has a cell of its own.
+pub fn World.is_laid_out_well(self) -> Bool {
+  @ground.is_summit(@lander) and 1 <= @sites.size <= max_sites and every i in 0..@sites.size {
+    every j in 0..i { @sites[i].cell != @sites[j].cell }
+  }
+}
+
+pub fn World.is_covered_by(self, routes: [Route]) -> Bool {
+  routes.size == @sites.size
+    and every i in 0..routes.size { routes[i].fetches(@ground, @lander, @sites[i].cell) }
+}
+
+// This takes about 5 ms.
+pub fn World.passes_inspection(self) -> Bool {
+  claim if result { @is_fair() }
+
+  @is_laid_out_well()
+    and @sites.all(site => site.material != :ice or is_always_dark(@ground, site.cell))
+    and @plan_routes() is some(routes)
+    and @is_covered_by(routes)
+}
+
+// Returns a route for each site, or none if one is out of reach.
+pub fn World.plan_routes(self) -> List<Route>? {
+  var search = Planner.new(@ground, @lander), routes = List<Route>()
+  for site in @sites { routes.push(try search.route_to(site.cell)) }
+  routes
+}
+
 pub fn generate(seed: u32) -> World {
+  claim result.seed == seed and result.is_fair()
+
   // The Sun never reaches the ice.
   claim every site in result.sites {
     site.material != :ice or is_always_dark(result.ground, site.cell)
@@ -31,9 +77,8 @@ pub fn generate(seed: u32) -> World {
   loop {
     land = landscape.generate(edit rng)
     sites = choose_sites(land)
-    if sites.all(site => site.material != :ice or is_always_dark(land.ground, site.cell)) {
-      return World { seed, ground: land.ground, lander: land.summit, sites }
-    }
+    drawn = World { seed, ground: land.ground, lander: land.summit, sites }
+    if drawn.passes_inspection() { return drawn }
   }
 }
 
