@@ -39,6 +39,8 @@ pub fn Chart.fits(self, ground: Terrain) -> Bool {
 }
 
 pub fn Chart.survey(edit self, ground: Terrain, from: Cell) {
+  claim never panics
+
   // What she maps is true, and she forgets nothing.
   claim every i in 0..cell_count {
     @heights[i] == (old @heights)[i] or @heights[i] == ground.heights[i]

@@ -35,17 +35,20 @@ pub fn Body.angles(self, turn: Turn) -> Angles {
   }
 }
 
-fn Body.path(self) -> List<Direction> {
+// Neither body ever sinks to the level horizon.
+pub type Upward = Direction where it.rise > 0
+
+fn Body.path(self) -> List<Upward> {
   List.filled_by(turns_per_month, turn => {
     angles = @angles(turn)
     Direction.toward(angles.bearing, angles.elevation)
   })
 }
 
-const sun_path: List<Direction> = Body.sun.path()
-const earth_path: List<Direction> = Body.earth.path()
+const sun_path: List<Upward> = Body.sun.path()
+const earth_path: List<Upward> = Body.earth.path()
 
-pub fn Body.direction(self, turn: Turn) -> Direction {
+pub fn Body.direction(self, turn: Turn) -> Upward {
   match self {
     :sun => sun_path[turn % turns_per_month]
     :earth => earth_path[turn % turns_per_month]
