@@ -1,5 +1,4 @@
 // These tests run the real main on a simulated machine.
-import bytes
 import sockets { FakeSignals }
 import system { FakeDisk, FakeEnv, FakeLog, FakeStdin, FakeStdout }
 import unix { FakeTerminal }
@@ -9,12 +8,13 @@ import server/scenarios {
 }
 import ./expedition { Expedition }
 import ./fixtures { plain_with_pit }
+import ./save_format
 import ./world
 
 // The machine starts with a save in which she stands at the lander, on the plain.
 fn with_game(scene: fn()) {
   scenarios.run(main, autostart: false, () => {
-    write_file("moon.save", bytes.encode(Expedition.new(plain_with_pit())))
+    write_file("moon.save", save_format.encode(Expedition.new(plain_with_pit())))
     scene()
   })
 }
@@ -39,7 +39,7 @@ fn start(arguments: Str) -> HostProcess {
 
 fn saved_samples() -> List<expedition.Sample> {
   contents = read_file_bytes("moon.save") else panic("there's no save")
-  (bytes.try_decode<Expedition>(contents) else panic("the save is damaged")).samples
+  (save_format.decode(contents) else panic("the save is damaged")).samples
 }
 
 test "the game resumes from the last transmission, without what came after it" with scenarios {
@@ -83,8 +83,7 @@ test "a new expedition writes nothing until she transmits" with scenarios {
     press(game, "", "This ground is seed 5.")
     expect read_file_bytes("new.save") is none
     press(game, "\rt", "Earth copies")
-    expect bytes.try_decode<Expedition>(read_file_bytes("new.save") else [])?.world
-      == world.generate(5)
+    expect save_format.decode(read_file_bytes("new.save") else [])?.world == world.generate(5)
   })
 }
 
@@ -95,6 +94,20 @@ test "a file that isn't this expedition's is left alone" with scenarios {
     expect refusal.exit_code == 1 and refusal.stderr.contains("isn't a saved expedition")
     expect read_file("list") == "milk"
     expect run_command("--seed 5").stderr.contains("holds another expedition")
+  })
+}
+
+test "a damaged save is neither played nor written over" with scenarios {
+  with_game(() => {
+    game = start("")
+    var damaged = read_file_bytes("moon.save") else panic("there's no save")
+    damaged[damaged.size - 1] ^= 4  // This takes her charge from 100% to 96%.
+    write_file("moon.save", damaged)
+
+    press(game, "t", "Not sent")
+    refusal = run_command("")
+    expect refusal.exit_code == 1 and refusal.stderr.contains("it's damaged")
+    expect read_file_bytes("moon.save") == damaged
   })
 }
 

@@ -1,8 +1,8 @@
 // Transmissions to Earth, which are the only way to save. The save file stands for what Earth has
 // received.
-import bytes
 import io
 import ./expedition { Expedition, is_banked_from }
+import ./save_format
 
 pub table SaveProblem | message: LogLine {
   unreadable          | "the file isn't a saved expedition, or it's damaged"
@@ -37,12 +37,12 @@ pub fn transmit(edit trek: Expedition, path: Path) -> Size {
 pub fn save(trek: Expedition, path: Path) {
   io.update(path, contents => {
     if contents is some(held) and conflict(decode(held), trek) is some(problem) { fail problem }
-    bytes.encode(trek)
+    save_format.encode(trek)
   })
 }
 
 fn decode(contents: [u8]) -> Expedition {
-  bytes.try_decode<Expedition>(contents) else fail SaveProblem.unreadable
+  save_format.decode(contents) else fail SaveProblem.unreadable
 }
 
 // Why `next` mustn't replace `saved`, if there's a reason.

@@ -42,7 +42,7 @@ test "a save never replaces banked samples, another expedition or some other fil
 }
 
 test "a save that's cut short is refused" (position: u16) {
-  whole = bytes.encode(with_ice())
+  whole = save_format.encode(with_ice())
   expect decode(whole[..Int(position) % whole.size]) fails :unreadable
 }
 
