@@ -14,6 +14,9 @@ import ./view
 claim before radio.save(saved, _) { saved.sees(:earth) }
 claim never uses files except [files.read, radio.save]
 
+// Whether it's new or loaded, the world that she plays has ice only in the dark, and can be won.
+claim before run_on_screen(app, _) { app.trek.world.is_fair() }
+
 // Trek across the Moon's polar hills. The game carries on from FILE, or begins a new expedition if
 // there's no such file. FILE is moon.save unless you name another.
 data Options {

@@ -6,14 +6,25 @@ import ./save_format
 
 pub table SaveProblem | message: LogLine {
   unreadable          | "the file isn't a saved expedition, or it's damaged"
+  unplayable          | "the file holds an expedition that breaks the game's rules"
   other_world         | "the file holds another expedition"
   more_banked         | "the file has samples that this game lacks, so restart to load it"
 }
 
+// No real game counts this far, and one that's below it can't be played until a count overflows.
+const max_count = 1 << 55
+
 // Returns none if nothing has been saved there yet.
 pub fn load(path: Path) -> Expedition? {
+  claim if succeeds and result is some(saved) { saved.world.is_fair() }
+
   contents = io.read(path) catch io.Error { reason: :missing, .. } { return none }
-  decode(contents)
+  trek = decode(contents)
+  if max(trek.turn, trek.rescues) > max_count or not trek.world.passes_inspection() {
+    fail SaveProblem.unplayable
+  }
+
+  trek
 }
 
 // Banks the logged samples and saves the game. Returns how many were banked.
@@ -23,7 +34,10 @@ pub fn transmit(edit trek: Expedition, path: Path) -> Size {
     is_banked_from(old trek, trek) and result == (old trek).count(:logged)
   }
 
-  claim if succeeds { last save(saved, _) returned _ and identical(saved, trek) }
+  claim if succeeds {
+    last save(saved, to) returned _ and identical(saved, trek) and to == path
+  }
+
   claim if (old trek).sees(:earth) { save called }
 
   var sent = copy trek
@@ -33,24 +47,41 @@ pub fn transmit(edit trek: Expedition, path: Path) -> Size {
   count
 }
 
-// Another copy of the game may be using the same file, so this looks at what it would replace.
 pub fn save(trek: Expedition, path: Path) {
-  io.update(path, contents => {
-    if contents is some(held) and conflict(decode(held), trek) is some(problem) { fail problem }
-    save_format.encode(trek)
-  })
+  claim if succeeds { io.update(path: path) returned _ }
+  claim never uses files except [io.update]
+
+  io.update(path, contents => replacement(contents, trek))
+}
+
+// What to write over a file's contents. Another copy of the game may be using the same file.
+fn replacement(contents: [u8]?, trek: Expedition) -> List<u8> {
+  claim if succeeds { result == save_format.encode(trek) }
+
+  // It replaces only a save of the same world, and loses no sample that's banked there.
+  claim succeeds
+    == (contents is none
+      or (contents is some(held)
+        and save_format.decode(held) is some(saved)
+        and keeps_banked(saved, trek)))
+
+  if contents is some(held) and conflict(decode(held), trek) is some(problem) { fail problem }
+  save_format.encode(trek)
 }
 
 fn decode(contents: [u8]) -> Expedition {
   save_format.decode(contents) else fail SaveProblem.unreadable
 }
 
+spec fn keeps_banked(saved: Expedition, next: Expedition) -> Bool {
+  saved.world == next.world and every i in 0..saved.samples.size {
+    saved.samples[i] != :banked or next.samples[i] == :banked
+  }
+}
+
 // Why `next` mustn't replace `saved`, if there's a reason.
 fn conflict(saved: Expedition, next: Expedition) -> SaveProblem? {
-  claim (result is none)
-    == (saved.world == next.world and every i in 0..saved.samples.size {
-      saved.samples[i] != :banked or next.samples[i] == :banked
-    })
+  claim (result is none) == keeps_banked(saved, next)
 
   if saved.world != next.world { return :other_world }
   for i, sample in saved.samples {

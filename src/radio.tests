@@ -1,3 +1,4 @@
+import bytes
 import sim
 import system { FakeDisk, FakeLog }
 import ./fixtures { plain_with_pit, with_ice, with_rock }
@@ -44,6 +45,31 @@ test "a save never replaces banked samples, another expedition or some other fil
 test "a save that's cut short is refused" (position: u16) {
   whole = save_format.encode(with_ice())
   expect decode(whole[..Int(position) % whole.size]) fails :unreadable
+}
+
+test "a well-formed save is refused if its world fails inspection" {
+  var place = plain_with_pit()
+  place.sites[1].material = :ice
+  save(Expedition.new(place), "save")
+  expect load("save") fails SaveProblem.unplayable
+}
+
+// Two games that are a rest apart differ only in the byte that holds the turn.
+fn forged_at_turn(turn: Size) -> List<u8> {
+  var trek = Expedition.new(world.generate(1))
+  before = bytes.encode(trek)
+  _ = trek.act(:rest)
+  after = bytes.encode(trek)
+  var at = 0
+  while before[at] == after[at] { at += 1 }
+  concat([before[..at], bytes.encode(turn), before[at + 1..]])
+}
+
+test "so is one whose clock is about to overflow" {
+  io.save("save", forged_at_turn(1 << 55))
+  expect load("save")?.turn == 1 << 55
+  io.save("save", forged_at_turn(1 << 56))
+  expect load("save") fails SaveProblem.unplayable
 }
 
 test "whatever the disk does, retrying banks the sample once, and it survives a power cut" {

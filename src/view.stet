@@ -3,7 +3,7 @@ import extra/term_ui as ui
 import extra/tui { Key }
 import ./app { App, Query }
 import ./dialogs
-import ./expedition { Expedition }
+import ./expedition { Expedition, keeps_gains }
 import ./forecast { Forecast }
 import ./map_view
 import ./palette
@@ -16,6 +16,9 @@ const sidebar_width = 25
 
 // This runs again after every key, so the state changes only inside a handler.
 pub fn show(edit app: App, save_file: Path) {
+  // No key changes the world, takes back a banked sample or erases part of her map.
+  claim keeps_gains(old app.trek, app.trek)
+
   outlooks = Forecast.new(app.trek.chart)
   if app.query is some(query) {
     show_forecast(app.trek, outlooks, query)

@@ -68,6 +68,9 @@ pub fn World.plan_routes(self) -> List<Route>? {
 pub fn generate(seed: u32) -> World {
   claim result.seed == seed and result.is_fair()
 
+  // Loading repeats the inspection, and mustn't refuse a world that she was given.
+  claim result.passes_inspection()
+
   // The Sun never reaches the ice.
   claim every site in result.sites {
     site.material != :ice or is_always_dark(result.ground, site.cell)
