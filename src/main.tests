@@ -77,6 +77,28 @@ test "of two games that transmit different samples at once, one is refused" with
   })
 }
 
+test "a crash, a power cut or a bad disk during a transmission loses no banked sample"
+    with scenarios {
+  set_time_limit(120s)
+  with_game(() => {
+    game = start("")
+    press(game, "hdt", "1 new sample banked")
+    press(game, "lldh", "logged, not sent")
+    simulate(() => {
+      game.type_text("t")
+      scenarios.wait(1s)
+    })
+
+    was_confirmed = screen(game).contains("Earth copies")
+    scenarios.power_loss()
+    samples = saved_samples()
+    expect samples == [:banked, :banked] or (samples == [:in_ground, :banked] and not was_confirmed)
+
+    // Nothing that was left behind stops her from finishing.
+    if samples[0] == :in_ground { press(start(""), "lldht", "Survey complete") }
+  })
+}
+
 test "a new expedition writes nothing until she transmits" with scenarios {
   with_game(() => {
     game = start("--seed 5 new.save")

@@ -113,6 +113,15 @@ test "quitting asks first if anything would be lost" {
   expect session.has_quit() == should_quit
 }
 
+test "after a transmission that failed, nothing is shown as banked or saved" {
+  var state = on_the_plain()
+  Fs.free_bytes = 0
+  screen = press(edit state, "hdt")
+  expect screen.contains("Not sent") and screen.contains("Banked 0 of 2")
+  expect screen.contains("logged, not sent")
+    and press(edit state, "q").contains("Quit without saving?")
+}
+
 const every_key = "hjkl dtf,.<>e?qn\r\x1b"
 
 test "any keys can be pressed on a screen of any size" (choices: List<u8>, width: u8, height: u8) {
