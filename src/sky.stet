@@ -68,6 +68,17 @@ test "the Sun and Earth always hang low, and level ground sees them both" {
   }
 }
 
+test "the Sun and Earth keep to their stated paths, and the sight lines follow them" {
+  (body, lowest, highest) = each((Body.sun, "1.8", "3.0"), (Body.earth, "0.7", "2.7"))
+  path = List.filled_by(2 * turns_per_month, turn => body.angles(turn))
+  elevations = path.map(angles => angles.elevation.to_fixed(1))
+  expect elevations.min() == lowest and elevations.max() == highest
+  for turn, angles in path {
+    expect body == :sun or angles.bearing.abs() <= 8.0
+    expect body.direction(turn) == Direction.toward(angles.bearing, angles.elevation)
+  }
+}
+
 test "a peak's shadow sweeps around it once a month, while its radio shadow stays south" {
   (turn, x, y) = each((0, 25, 20), (60, 30, 25), (120, 35, 20), (180, 30, 15), (240, 25, 20))
   var ground = Terrain.level(0)

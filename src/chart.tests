@@ -1,0 +1,50 @@
+import random
+import ./landscape
+
+fn squared_distance(a: Cell, b: Cell) -> Int { (a.x - b.x).pow(2) + (a.y - b.y).pow(2) }
+
+test "she maps exactly 18 km around her on a plain, and 3 km from the bottom of a shaft" {
+  from = each(Cell { x: 30, y: 20 }, Cell { x: 0, y: 39 })
+  (depth, range) = each((0, 18), (2000, 3))
+  var ground = Terrain.level(2000), map = Chart.blank()
+  ground.set(from, 2000 - depth)
+  map.survey(ground, from)
+  for cell in cells {
+    expect (map.at(cell) is not none) == (squared_distance(from, cell) <= range * range)
+  }
+}
+
+// How many meters the ground stands above the camera's line at its worst, in floating point.
+fn worst_overlap(ground: Terrain, from: Cell, to: Cell) -> F64 {
+  crossings = max((to.x - from.x).abs(), (to.y - from.y).abs())
+  var worst = -1000.0
+  for crossing in 1..crossings {
+    share = F64(crossing) / F64(crossings)
+    (x, y) = (F64(from.x) + share * F64(to.x - from.x), F64(from.y) + share * F64(to.y - from.y))
+    height = cells.sum(cell => {
+      weight = max(1.0 - (F64(cell.x) - x).abs(), 0.0) * max(1.0 - (F64(cell.y) - y).abs(), 0.0)
+      weight * F64(ground.at(cell))
+    })
+
+    line = (1.0 - share) * F64(ground.at(from) + 400) + share * F64(ground.at(to))
+    worst = max(worst, height - line)
+  }
+
+  worst
+}
+
+test "among hills she maps what's in sight from 400 m up, except where the line grazes them" {
+  var rng = random.new(each(0..3)), map = Chart.blank()
+  ground = landscape.generate(edit rng).ground
+  from = Cell { x: 20, y: 15 }
+  map.survey(ground, from)
+
+  in_range = cells.filter(cell => 3 * 3 < squared_distance(from, cell) <= 18 * 18)
+  expect 50 < in_range.count(cell => map.at(cell) is none) < in_range.size - 50
+  for cell in in_range {
+    overlap = worst_overlap(ground, from, cell)
+
+    // A direction is rounded to 1/256 of a cell, which moves a long line by a few meters of height.
+    if overlap.abs() > 10.0 { expect (map.at(cell) is none) == (overlap > 0.0) }
+  }
+}
