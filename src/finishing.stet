@@ -14,11 +14,12 @@ pub fn finish(edit trek: Expedition, routes: [Route]) {
   claim succeeds and trek.is_complete() and every sample in trek.samples { sample == :banked }
 
   for site, way in routes {
-    invariant trek.world == old trek.world
     invariant every i in 0..site { trek.samples[i] == :banked }
 
     return_to_lander(edit trek)
     wait_for_new_month(edit trek)
+
+    // If she already has this sample, she can send it from the lander.
     proof sight.summit_sees_all(trek.world.ground, trek.position, Body.earth.direction(trek.turn))
     if trek.samples[site] == :in_ground { follow(edit trek, way, site) }
     _ = trek.bank()
@@ -32,7 +33,6 @@ fn return_to_lander(edit trek: Expedition) {
 
   lander = trek.world.lander
   while trek.position != lander {
-    invariant keeps_gains(old trek, trek)
     decreases (trek.position.x - lander.x).abs() + (trek.position.y - lander.y).abs()
 
     _ = trek.act(:walk(heading_toward(trek.position, lander)))

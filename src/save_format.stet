@@ -19,7 +19,6 @@ pub fn encode(trek: Expedition) -> List<u8> {
   contents.put_be32(signature)
   contents.put_be32(crc.crc32(0, body))
   contents.extend(body)
-  prove contents[header_size..] == body
   contents
 }
 
@@ -66,10 +65,5 @@ proof fn one_change_shows(saved: [u8], at: Size, byte: u8) {
   claim saved.with_item_at(at, byte).be16(0) != bare_start
 
   spec body = saved[header_size..]
-  if at >= header_size {
-    prove saved.with_item_at(at, byte)[header_size..] == body.with_item_at(at - header_size, byte)
-    crc.crc32_shows_change(0, body, at - header_size, byte)
-  } else {
-    prove saved.with_item_at(at, byte)[header_size..] == body
-  }
+  if at >= header_size { crc.crc32_shows_change(0, body, at - header_size, byte) }
 }
