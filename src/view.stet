@@ -19,6 +19,15 @@ pub fn show(edit app: App, save_file: Path) {
   // No key changes the world, takes back a banked sample or erases part of her map.
   claim keeps_gains(old app.trek, app.trek)
 
+  // The forecast's map and sidebar are given the question that she asked.
+  claim before map_view.draw_forecast(_, trek, _, asked) {
+    trek == old app.trek and asked == old app.query
+  }
+
+  claim before sidebar.show_forecast(trek, _, asked) {
+    trek == old app.trek and asked == old app.query
+  }
+
   outlooks = Forecast.new(app.trek.chart)
   if app.query is some(query) {
     show_forecast(app.trek, outlooks, query)

@@ -122,6 +122,18 @@ test "after a transmission that failed, nothing is shown as banked or saved" {
     and press(edit state, "q").contains("Quit without saving?")
 }
 
+test "she is told why an action is refused, and a step off the edge has no price" {
+  var state = on_the_plain()
+  expect press(edit state, "d").contains("nothing to drill for here") and state.trek.turn == 0
+  screen = press(edit state, "k".repeat(21))
+  expect screen.contains("The survey area ends here.") and screen.contains("Step ↑   →+0")
+}
+
+test "the forecast switches from Earth back to the Sun" {
+  var state = on_the_plain()
+  expect press(edit state, "fee").contains("Sun forecast")
+}
+
 const every_key = "hjkl dtf,.<>e?qn\r\x1b"
 
 test "any keys can be pressed on a screen of any size" (choices: List<u8>, width: u8, height: u8) {
