@@ -6,6 +6,8 @@
   unmapped ground could shade is uncertain.
 - **What happens when the suit runs flat?** The spec doesn't say. Going back to the last save could
   trap a player who saved in the dark with no charge, so she is rescued to the lander instead.
+- **Should a save from the first release still load?** It has no checksum, so not all damage to it
+  shows. Refusing it would lose banked samples, so it loads if its world is the one that its seed gives.
 
 ## Rules that must always hold
 1. I'm in sunlight, or in radio contact, exactly when no ground blocks my line to the Sun, or to Earth.
@@ -14,6 +16,8 @@
 4. A transmission banks exactly the samples that I've logged, once each. One that fails banks nothing.
 5. My game is saved only with Earth in view, and a sample that I've banked is never lost.
 6. I can always still finish the expedition.
+7. The screen shows the light as it is, and the forecast for the cell and the turn that I asked about.
+8. A save that fails its checksum is never played, and never written over.
 
 ## Other rules that a player would notice
 - A cell is 1 km across, and no ground is higher than the lander's 2,000 m summit. A forecast assumes
@@ -33,4 +37,6 @@
 - A transmission fails if the save can't be written, or if the file holds another expedition, isn't a
   save, or has a sample banked that this game lacks. If the disk reports a failure after it has taken
   the save, the file is ahead of the game until the next transmission or a restart.
+- A new world that fails inspection is drawn again, so a seed still always gives the same one. A save
+  whose world fails it is refused, as is one that counts over 2^55 turns or rescues.
 - `--seed` with a file that holds another seed is refused. A new expedition needs a new file.
