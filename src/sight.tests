@@ -14,6 +14,16 @@ test "a ridge casts a shadow as long as its height and the elevation give" {
   }
 }
 
+test "a ridge is just as high when a line crosses it at a slant" {
+  var ground = Terrain.level(0)
+  for x in 0..columns { ground.set(Cell { x, y: 16 }, 400) }
+
+  // The line needs 7.6 km to clear the ridge, which it has from 58.2 degrees off north.
+  for bearing in -70..=70 {
+    expect is_in_view(ground, middle, Direction.toward(F64(bearing), 3.0)) == (bearing.abs() > 58)
+  }
+}
+
 test "a peak hides only the part of the sky that it stands in" {
   (heading, bearing) = each((Heading.north, 0), (:east, 90), (:south, 180), (:west, 270))
   var ground = Terrain.level(0)
