@@ -1,4 +1,5 @@
 import random
+import ./fixtures { height_at }
 import ./landscape
 
 fn squared_distance(a: Cell, b: Cell) -> Int { (a.x - b.x).pow(2) + (a.y - b.y).pow(2) }
@@ -16,18 +17,12 @@ test "she maps exactly 18 km around her on a plain, and 3 km from the bottom of 
 
 // How many meters the ground stands above the camera's line at its worst, in floating point.
 fn worst_overlap(ground: Terrain, from: Cell, to: Cell) -> F64 {
-  crossings = max((to.x - from.x).abs(), (to.y - from.y).abs())
+  spans = [(to.x - from.x).abs(), (to.y - from.y).abs()]
   var worst = -1000.0
-  for crossing in 1..crossings {
-    share = F64(crossing) / F64(crossings)
+  for share in spans.flat_map(span => List.filled_by(span, i => F64(i) / F64(span))) {
     (x, y) = (F64(from.x) + share * F64(to.x - from.x), F64(from.y) + share * F64(to.y - from.y))
-    height = cells.sum(cell => {
-      weight = max(1.0 - (F64(cell.x) - x).abs(), 0.0) * max(1.0 - (F64(cell.y) - y).abs(), 0.0)
-      weight * F64(ground.at(cell))
-    })
-
     line = (1.0 - share) * F64(ground.at(from) + 400) + share * F64(ground.at(to))
-    worst = max(worst, height - line)
+    worst = max(worst, height_at(ground, x, y) - line)
   }
 
   worst

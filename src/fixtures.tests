@@ -32,3 +32,12 @@ pub fn after(actions: [Action]) -> Expedition {
 // In each of these she has logged one sample, and has Earth in view.
 pub fn with_ice() -> Expedition { after([:walk(:east), :drill, :walk(:west)]) }
 pub fn with_rock() -> Expedition { after([:walk(:west), :drill]) }
+
+// The ground's height at any point of the survey area, in floating point.
+pub fn height_at(ground: Terrain, x: F64, y: F64) -> F64 {
+  (left, top) = (x.floor().to_int_clamped(0, 58), y.floor().to_int_clamped(0, 38))
+  [(left, top), (left + 1, top), (left, top + 1), (left + 1, top + 1)].sum(((column, row)) => {
+    weight = (1.0 - (F64(column) - x).abs()) * (1.0 - (F64(row) - y).abs())
+    weight * F64(ground.at(Cell { x: column, y: row }))
+  })
+}

@@ -35,13 +35,11 @@ fn scaled(amount: F64) -> Int {
 
 // Whether something in the sky can be seen from a cell.
 pub fn is_in_view(ground: Terrain, from: Cell, direction: Direction) -> Bool {
-  // It's hidden exactly when ground, however far away, stands above the line.
-  claim result == every step: Int { step < 1 or not stands_above(ground, from, direction, step) }
+  // It's hidden exactly when the line passes under a cell, or under the slope between two.
+  claim result == every cell: Cell { not stands_above(ground, from, direction, cell) }
 
   eye = ground.at(from) + mast_height
   for step in 1..columns {
-    prove is_blocked(ground, from, eye, direction, step)
-      == stands_above(ground, from, direction, step)
     if is_blocked(ground, from, eye, direction, step) { return false }
   }
 
@@ -67,26 +65,26 @@ pub fn can_see(ground: Terrain, from: Cell, lift: Height, to: Cell) -> Bool {
   true
 }
 
-spec fn stands_above(ground: Terrain, from: Cell, direction: Direction, step: Int) -> Bool {
-  x = from.x * 256 + step * direction.dx
-  y = from.y * 256 + step * direction.dy
-  line = (ground.heights[from.y * 60 + from.x] + 2) * 256 + step * direction.rise
-  0 <= x <= 59 * 256 and 0 <= y <= 39 * 256 and surface(ground, x, y) > line
+// Whether the line passes under the slope from this cell to the next one south, or east.
+spec fn stands_above(ground: Terrain, from: Cell, direction: Direction, cell: Cell) -> Bool {
+  Direction { dx, dy, rise } = direction
+  (x, y, at) = (cell.x - from.x, cell.y - from.y, cell.y * 60 + cell.x)
+  eye = ground.heights[from.y * 60 + from.x] + 2
+  here = ground.heights[at] - eye
+  south: Int? = if cell.y < 39 { ground.heights[at + 60] - eye } else { none }
+  east: Int? = if cell.x < 59 { ground.heights[at + 1] - eye } else { none }
+  passes_under(dx, dy, rise, x, y, here, south) or passes_under(dy, dx, rise, y, x, here, east)
 }
 
-// The ground's height at a point that's on a row or a column of cells.
-spec fn surface(ground: Terrain, x: Int, y: Int) -> Int {
-  at = y / 256 * 60 + x / 256
-  here = ground.heights.get(at) else 0
-  if x % 256 != 0 {
-    return here * (256 - x % 256) + (ground.heights.get(at + 1) else 0) * (x % 256)
-  }
-
-  if y % 256 != 0 {
-    return here * (256 - y % 256) + (ground.heights.get(at + 60) else 0) * (y % 256)
-  }
-
-  here * 256
+// The line runs from the origin through (du, dv, rise), and the slope from (u, v, near) to
+// (u, v + 1, far). At the edge there's no far end, and just the near one counts.
+spec fn passes_under(du: Int, dv: Int, rise: Int, u: Int, v: Int, near: Int, far: Int?) -> Bool {
+  (run, ahead) = if du < 0 { (-du, -u) } else { (du, u) }
+  along = ahead * dv - v * run  // The line meets the slope `along / run` of the way to its far end.
+  ahead > 0
+    and 0 <= along < run
+    and (along == 0 or far is not none)
+    and near * (run - along) + (far else 0) * along > ahead * rise
 }
 
 type Step = Int where 1 <= it < columns

@@ -1,4 +1,5 @@
 import random
+import ./fixtures { height_at }
 import ./landscape
 import ./terrain { Heading, rows }
 
@@ -46,17 +47,11 @@ test "a peak on the far edge still casts its shadow, and a line that grazes it g
 fn worst_overlap(ground: Terrain, from: Cell, bearing: F64, elevation: F64) -> F64 {
   (east, north) = (bearing.to_radians().sin(), bearing.to_radians().cos())
   var worst = -1000.0
-  for crossing in 1..100 {
-    km = F64(crossing) / max(east.abs(), north.abs())
+  for km in [east, north].flat_map(pace => List.filled_by(columns, i => F64(i + 1) / pace.abs())) {
     (x, y) = (F64(from.x) + km * east, F64(from.y) - km * north)
-    if not (0.0 <= x <= 59.0 and 0.0 <= y <= 39.0) { break }
-    height = terrain.cells.sum(cell => {
-      weight = max(1.0 - (F64(cell.x) - x).abs(), 0.0) * max(1.0 - (F64(cell.y) - y).abs(), 0.0)
-      weight * F64(ground.at(cell))
-    })
-
+    if not (0.0 <= x <= 59.0 and 0.0 <= y <= 39.0) { continue }
     line = F64(ground.at(from)) + 2.0 + 1000.0 * km * elevation.to_radians().tan()
-    worst = max(worst, height - line)
+    worst = max(worst, height_at(ground, x, y) - line)
   }
 
   worst
@@ -65,7 +60,7 @@ fn worst_overlap(ground: Terrain, from: Cell, bearing: F64, elevation: F64) -> F
 test "sight lines agree with trigonometry, except where they graze the ground" {
   var rng = random.new(each(0..4))
   ground = landscape.generate(edit rng).ground
-  for _ in 0..100 {
+  for _ in 0..2000 {
     from = Cell { x: rng.between(1, 58), y: rng.between(1, 38) }
     (bearing, elevation) = (360.0 * rng.float(), 1.0 + 5.0 * rng.float())
     overlap = worst_overlap(ground, from, bearing, elevation)
