@@ -50,3 +50,8 @@ test "a seed gives the ground that it gave in the first release" {
   expect place.ground.heights.sum() == total_height
   expect place.sites.sum(site => site.cell.index()) == total_of_sites
 }
+
+// Many first drawings are rejected for sunlit ice, so a change to the light could move a few seeds.
+test "so do the first 300" {
+  expect List.filled_by(300, seed => generate(u32(seed)).ground.heights.sum()).sum() == 969_375_955
+}
