@@ -38,8 +38,6 @@ test "among hills she maps what's in sight from 400 m up, except where the line 
   expect 50 < in_range.count(cell => map.at(cell) is none) < in_range.size - 50
   for cell in in_range {
     overlap = worst_overlap(ground, from, cell)
-
-    // A direction is rounded to 1/256 of a cell, which moves a long line by a few meters of height.
-    if overlap.abs() > 10.0 { expect (map.at(cell) is none) == (overlap > 0.0) }
+    if overlap.abs() > 0.001 { expect (map.at(cell) is none) == (overlap > 0.0) }
   }
 }

@@ -1,10 +1,10 @@
 // Sight lines over the terrain. They use whole numbers, so that they can be proved exact.
 //
-// A line advances in steps, each of which takes it to the next row or column of cells. There it
-// passes between two neighboring cells, and the ground slopes evenly from one to the other.
-import ./terrain { Cell, Height, Terrain, cell_at, cell_count, columns }
+// The ground slopes evenly from each cell to its four neighbors. A line is compared with one of
+// those slopes wherever it crosses a row or a column of cells.
+import ./terrain { Cell, Height, Terrain, cell_at, cell_count, columns, rows }
 
-// Positions are in these fractions of a cell, and heights in these fractions of a meter.
+// An angle is rounded to these fractions of a cell, and of a meter.
 pub const scale = 256
 
 // The surveyor's solar panel and antenna are this many meters above the ground.
@@ -13,9 +13,8 @@ const mast_height = 2
 pub type Stride = Int where -scale <= it <= scale
 pub type Rise = Int where -1_000_000 <= it <= 1_000_000
 
-// How far a line moves and climbs in one step.
+// The line climbs `rise` meters in going `dx` cells east and `dy` south.
 pub data Direction { dx: Stride, dy: Stride, rise: Rise }
-  where dx.abs() == scale or dy.abs() == scale
 
 // The bearing is clockwise from north, and the elevation above level. Both are in degrees.
 pub fn Direction.toward(bearing: F64, elevation: F64) -> Direction {
@@ -36,69 +35,137 @@ fn scaled(amount: F64) -> Int {
 // Whether something in the sky can be seen from a cell.
 pub fn is_in_view(ground: Terrain, from: Cell, direction: Direction) -> Bool {
   // It's hidden exactly when the line passes under a cell, or under the slope between two.
-  claim result == every cell: Cell { not stands_above(ground, from, direction, cell) }
-
-  eye = ground.at(from) + mast_height
-  for step in 1..columns {
-    if is_blocked(ground, from, eye, direction, step) { return false }
+  claim result == every cell: Cell, axis: Axis {
+    not Line { from, eye: ground.at(from) + 2, direction }.passes_under(ground, axis, cell)
   }
 
-  true
+  line = Line { from, eye: ground.at(from) + mast_height, direction }
+  line.clears(ground, :column, columns) and line.clears(ground, :row, rows)
+}
+
+// This looks only where the line crosses its longer axis, so it misses the fringes of some shadows.
+pub fn is_plainly_hidden(ground: Terrain, from: Cell, direction: Direction) -> Bool {
+  line = Line { from, eye: ground.at(from) + mast_height, direction }
+  axis = if direction.dx.abs() >= direction.dy.abs() { Axis.column } else { Axis.row }
+  not line.clears(ground, axis, columns)
 }
 
 // Whether the ground at `to` can be seen from `lift` meters above `from`.
 pub fn can_see(ground: Terrain, from: Cell, lift: Height, to: Cell) -> Bool {
-  steps = max((to.x - from.x).abs(), (to.y - from.y).abs())
-  if steps == 0 { return true }
+  (dx, dy, eye) = (to.x - from.x, to.y - from.y, ground.at(from) + lift)
+  line = Line { from, eye, direction: Direction { dx, dy, rise: ground.at(to) - eye } }
+  line.clears(ground, :column, dx.abs()) and line.clears(ground, :row, dy.abs())
+}
 
-  eye = ground.at(from) + lift
-  direction = Direction {
-    dx: (to.x - from.x) * scale / steps,
-    dy: (to.y - from.y) * scale / steps,
-    rise: (ground.at(to) - eye) * scale / steps,
+// The height in meters that a line starts at.
+type Eye = Int where 0 <= it <= 2 * terrain.max_height
+
+type Line { from: Cell, eye: Eye, direction: Direction }
+type Axis = column | row
+type Distance = Int where 0 <= it <= columns
+
+// Whether it gets over each column, or each row, that's less than `reach` ahead.
+inline fn Line.clears(self, ground: Terrain, axis: Axis, reach: Distance) -> Bool {
+  claim result == every cell: Cell {
+    not (0 < @offset(axis, cell).0 < reach and @passes_under(ground, axis, cell))
   }
 
-  for step in 1..steps {
-    if is_blocked(ground, from, eye, direction, step) { return false }
+  for ahead in 1..reach {
+    invariant every cell: Cell {
+      not (0 < @offset(axis, cell).0 < ahead and @passes_under(ground, axis, cell))
+    }
+
+    if @obstacle(ground, axis, ahead) is not none { return false }
   }
 
   true
 }
 
-// Whether the line passes under the slope from this cell to the next one south, or east.
-spec fn stands_above(ground: Terrain, from: Cell, direction: Direction, cell: Cell) -> Bool {
-  Direction { dx, dy, rise } = direction
-  (x, y, at) = (cell.x - from.x, cell.y - from.y, cell.y * 60 + cell.x)
-  eye = ground.heights[from.y * 60 + from.x] + 2
-  here = ground.heights[at] - eye
-  south: Int? = if cell.y < 39 { ground.heights[at + 60] - eye } else { none }
-  east: Int? = if cell.x < 59 { ground.heights[at + 1] - eye } else { none }
-  passes_under(dx, dy, rise, x, y, here, south) or passes_under(dy, dx, rise, y, x, here, east)
+// The cell whose slope stands above the line, in the column or the row that's so far ahead. Outside
+// the survey area the ground falls away, and blocks nothing.
+inline fn Line.obstacle(self, ground: Terrain, axis: Axis, ahead: Distance) -> Cell? {
+  require ahead > 0
+  claim if result is some(cell) {
+    @offset(axis, cell).0 == ahead and @passes_under(ground, axis, cell)
+  }
+
+  claim if result is none {
+    every cell: Cell {
+      not (@offset(axis, cell).0 == ahead and @passes_under(ground, axis, cell))
+    }
+  }
+
+  Direction { dx, dy, rise } = @direction
+  (onward, sideways) = if axis == :column { (dx, dy) } else { (dy, dx) }
+  run = onward.abs()
+  if run == 0 { return none }
+
+  // The line passes `share / run` of the way from one cell to the next.
+  forward = if onward < 0 { -ahead } else { ahead }
+  aside = (ahead * sideways).floor_div(run)
+  share = ahead * sideways - aside * run
+  prove every other: Int {
+    (0 <= excess(ahead, sideways, other, run) < run) == (other == aside)
+  } by {
+    only_the_quotient_fits(ahead, sideways, other, run)
+  }
+
+  prove share == excess(ahead, sideways, aside, run)
+  near = axis.cell(@from, forward, aside) else return none
+  far = axis.cell(@from, forward, if share == 0 { aside } else { aside + 1 }) else return none
+  height = (ground.at(near) - @eye) * (run - share) + (ground.at(far) - @eye) * share
+  prove height == blend(ground.at(near) - @eye, ground.at(far) - @eye, share, run)
+  if height > ahead * rise { near } else { none }
 }
 
-// The line runs from the origin through (du, dv, rise), and the slope from (u, v, near) to
-// (u, v + 1, far). At the edge there's no far end, and just the near one counts.
-spec fn passes_under(du: Int, dv: Int, rise: Int, u: Int, v: Int, near: Int, far: Int?) -> Bool {
-  (run, ahead) = if du < 0 { (-du, -u) } else { (du, u) }
-  along = ahead * dv - v * run  // The line meets the slope `along / run` of the way to its far end.
-  ahead > 0
-    and 0 <= along < run
-    and (along == 0 or far is not none)
-    and near * (run - along) + (far else 0) * along > ahead * rise
+fn Axis.cell(self, from: Cell, forward: Int, aside: Int) -> Cell? {
+  match self {
+    :column => cell_at(from.x + forward, from.y + aside)
+    :row => cell_at(from.x + aside, from.y + forward)
+  }
 }
 
-type Step = Int where 1 <= it < columns
+// Whether the line passes under the slope from this cell to the next one in its column, or its row.
+spec fn Line.passes_under(self, ground: Terrain, axis: Axis, cell: Cell) -> Bool {
+  Direction { dx, dy, rise } = @direction
+  (run, sideways, is_last, stride) = match axis {
+    :column => (dx.abs(), dy, cell.y == 39, 60)
+    :row => (dy.abs(), dx, cell.x == 59, 1)
+  }
 
-// `eye` is the height in meters that the line starts at. Outside the survey area the ground falls
-// away, and blocks nothing.
-fn is_blocked(ground: Terrain, from: Cell, eye: Int, direction: Direction, step: Step) -> Bool {
-  x = from.x * scale + step * direction.dx
-  y = from.y * scale + step * direction.dy
-  before = cell_at(x.floor_div(scale), y.floor_div(scale)) else return false
-  after = cell_at(x.ceil_div(scale), y.ceil_div(scale)) else return false
-  share = max(x % scale, y % scale)  // One of the two is 0.
-  height = ground.at(before) * (scale - share) + ground.at(after) * share
-  height > eye * scale + step * direction.rise
+  (ahead, aside) = @offset(axis, cell)
+  along = excess(ahead, sideways, aside, run)
+  if ahead <= 0 or not 0 <= along < run or (is_last and along > 0) { return false }
+
+  at = cell.y * 60 + cell.x
+  far = if along == 0 { at } else { at + stride }
+  blend(ground.heights[at] - @eye, ground.heights[far] - @eye, along, run) > ahead * rise
+}
+
+// How far a cell lies ahead of the line's start, and to one side.
+spec fn Line.offset(self, axis: Axis, cell: Cell) -> (Int, Int) {
+  (east, south) = (cell.x - @from.x, cell.y - @from.y)
+  match axis {
+    :column => (if @direction.dx < 0 { -east } else { east }, south)
+    :row => (if @direction.dy < 0 { -south } else { south }, east)
+  }
+}
+
+// These two are opaque, to keep their products out of the prover's way.
+spec fn excess(ahead: Int, sideways: Int, aside: Int, run: Int) -> Int {
+  opaque
+  ahead * sideways - aside * run
+}
+
+spec fn blend(near: Int, far: Int, along: Int, run: Int) -> Int {
+  opaque
+  near * (run - along) + far * along
+}
+
+proof fn only_the_quotient_fits(ahead: Int, sideways: Int, aside: Int, run: Int) {
+  require run > 0
+  claim (0 <= excess(ahead, sideways, aside, run) < run)
+    == (aside == (ahead * sideways).floor_div(run))
 }
 
 // Nothing ever hides the sky from the highest ground.
@@ -114,4 +181,23 @@ pub proof fn lowering_hides_nothing(low: Terrain, high: Terrain, from: Cell, dir
   require every i in 0..cell_count { low.heights[i] <= high.heights[i] }
 
   claim if is_in_view(high, from, direction) { is_in_view(low, from, direction) }
+
+  line = Line { from, eye: low.at(from) + 2, direction }
+  prove every cell: Cell, axis: Axis {
+    if line.passes_under(low, axis, cell) { line.passes_under(high, axis, cell) }
+  } by {
+    stays_under(line, low, high, axis, cell)
+  }
+}
+
+proof fn stays_under(line: Line, low: Terrain, high: Terrain, axis: Axis, cell: Cell) {
+  require every i in 0..cell_count { low.heights[i] <= high.heights[i] }
+
+  claim if line.passes_under(low, axis, cell) { line.passes_under(high, axis, cell) }
+
+  prove every near: Int, far: Int, higher_near: Int, higher_far: Int, along: Int, run: Int {
+    if near <= higher_near and far <= higher_far and 0 <= along < run {
+      blend(near, far, along, run) <= blend(higher_near, higher_far, along, run)
+    }
+  }
 }

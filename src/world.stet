@@ -3,6 +3,7 @@ import random { Rng }
 import ./landscape { Landscape }
 import ./planner { Planner }
 import ./route { Route }
+import ./sight
 import ./sky { Body, Turn, turns_per_month }
 import ./terrain { Cell, Terrain, cells }
 
@@ -48,7 +49,7 @@ pub fn World.is_covered_by(self, routes: [Route]) -> Bool {
     and every i in 0..routes.size { routes[i].fetches(@ground, @lander, @sites[i].cell) }
 }
 
-// This takes about 5 ms.
+// This takes about 10 ms.
 pub fn World.passes_inspection(self) -> Bool {
   claim if result { @is_fair() }
 
@@ -81,8 +82,16 @@ pub fn generate(seed: u32) -> World {
     land = landscape.generate(edit rng)
     sites = choose_sites(land)
     drawn = World { seed, ground: land.ground, lander: land.summit, sites }
-    if drawn.passes_inspection() { return drawn }
+    if has_shaded_floors(land) and drawn.passes_inspection() { return drawn }
   }
+}
+
+// This asks a little more than the inspection does. It decides which drawing a seed gives, which
+// players and first-release saves rely on, so its answers mustn't change.
+fn has_shaded_floors(land: Landscape) -> Bool {
+  land.crater_floors.all(floor => every turn in 0..turns_per_month {
+    sight.is_plainly_hidden(land.ground, floor, Body.sun.direction(turn))
+  })
 }
 
 // There's ice on the floor of each deep crater. Each rock site is as far as it can be from the

@@ -53,5 +53,6 @@ test "a seed gives the ground that it gave in the first release" {
 
 // Many first drawings are rejected for sunlit ice, so a change to the light could move a few seeds.
 test "so do the first 300" {
+  set_time_limit(120s)
   expect List.filled_by(300, seed => generate(u32(seed)).ground.heights.sum()).sum() == 969_375_955
 }
