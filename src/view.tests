@@ -90,6 +90,14 @@ test "the forecast screen is the same whatever the unmapped ground is" {
   }
 }
 
+test "the price of a step doesn't give away what the forecast can't know" {
+  var hilly = plain_with_pit()
+  for y in 0..terrain.rows { hilly.ground.set(terrain.Cell { x: 49, y }, 2000) }
+  var state = App { trek: Expedition.new(each(hilly, plain_with_pit())) }
+  expect press(edit state, "fk").contains("2.4°  uncertain")
+  expect press(edit state, "f").contains("Step ↑-4? →-4 ↓-4? ←-4?")
+}
+
 test "she is told when her suit is low, and when she can send what she has logged" {
   var state = on_the_plain()
   expect press(edit state, "ldh").contains("Earth is in view. Press t")
