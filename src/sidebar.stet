@@ -7,6 +7,7 @@ import ./forecast { Forecast, Outlook }
 import ./legend
 import ./palette
 import ./sky { Body, Turn, hours_per_turn, turns_per_day }
+import ./step_price
 import ./suit { full_charge, low_charge }
 import ./terrain { Cell, Heading }
 
@@ -82,10 +83,8 @@ fn show_charge(trek: Expedition) {
 // would be refused is left blank.
 fn step_cost(trek: Expedition, heading: Heading) -> Run {
   arrow = arrow_for(heading)
-  next = trek.prospect(:walk(heading)) catch _ {
-    return Run { text: " {arrow}  ", style: palette.muted }
-  }
-
+  next = step_price.estimate(trek, heading)
+    else return Run { text: " {arrow}  ", style: palette.muted }
   if next.charge == 0 { return Run { text: " {arrow}!!", style: palette.alarm } }
 
   change = next.charge - trek.charge
