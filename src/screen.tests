@@ -303,18 +303,28 @@ test "the forecast's sidebar and strips are for the cell and the turn that she a
   expect seen.size == 3
 }
 
-test "each step does to her charge what the sidebar said it would" {
-  var state = under_way(2)
-  for key in "hhhjjj".chars {
+test "each step does what the sidebar said, which is the worst case if the light is uncertain" {
+  var state = under_way(2), seen = Set<Outlook>()
+  for key in "hhhjjjkkkkkkkkkkkk".chars {
     prices = press(edit state, "{key}").sidebar(2)
+    ground = state.trek.world.ground
     var expected = "Step"
     for (arrow, keys) in [("↑", "\x1b[A"), ("→", "\x1b[C"), ("↓", "\x1b[B"), ("←", "\x1b[D")] {
       var tried = copy state
       _ = press(edit tried, keys)
       change = tried.trek.charge - state.trek.charge
-      expected.add(" {arrow}{if change < 0 { "" } else { "+" }}{change}")
+      verdict = Bounds.of(state.trek).verdict(:sun, tried.trek.position, tried.trek.turn)
+      seen.add(verdict)
+      if verdict == :uncertain {
+        climb = max(ground.at(tried.trek.position) - ground.at(state.trek.position), 0)
+        expected.add(" {arrow}-{4 + climb / 50}?")
+      } else {
+        expected.add(" {arrow}{if change < 0 { "" } else { "+" }}{change}")
+      }
     }
 
     expect prices == expected
   }
+
+  expect seen.size == 3
 }

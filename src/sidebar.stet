@@ -7,13 +7,15 @@ import ./forecast { Forecast, Outlook }
 import ./legend
 import ./palette
 import ./sky { Body, Turn, hours_per_turn, turns_per_day }
-import ./step_price
+import ./step_price { Price }
 import ./suit { full_charge, low_charge }
 import ./terrain { Cell, Heading }
 
 const gauge_width = 12
 
-pub fn show(trek: Expedition) {
+pub fn show(trek: Expedition, outlooks: Forecast) {
+  proved require outlooks == Forecast.new(trek.chart)
+
   // "In view" and "hidden" are true of where she stands now.
   claim before show_body(body, turn, outlook) {
     turn == trek.turn and outlook == if trek.sees(body) { Outlook.clear } else { Outlook.blocked }
@@ -25,8 +27,8 @@ pub fn show(trek: Expedition) {
 
   show_charge(trek)
   ui.styled_text(
-    [Run { text: "Step", style: palette.muted }]
-      + Heading.all.map(heading => step_cost(trek, heading))
+    [Run { text: "Step ", style: palette.muted }]
+      + Heading.all.map(heading => step_cost(trek, outlooks, heading))
   )
   for body in Body.all {
     show_body(body, trek.turn, if trek.sees(body) { :clear } else { :blocked })
@@ -79,20 +81,26 @@ fn show_charge(trek: Expedition) {
   ])
 }
 
-// What a step would do to her charge. "!!" marks one that would leave her suit flat, and one that
-// would be refused is left blank.
-fn step_cost(trek: Expedition, heading: Heading) -> Run {
-  arrow = arrow_for(heading)
-  next = step_price.estimate(trek, heading)
-    else return Run { text: " {arrow}  ", style: palette.muted }
-  if next.charge == 0 { return Run { text: " {arrow}!!", style: palette.alarm } }
-
-  change = next.charge - trek.charge
-  if change < 0 {
-    Run { text: " {arrow}{change}" }
-  } else {
-    Run { text: " {arrow}+{change}", style: palette.good }
+// What a step would do to her charge. "!!" marks one that would leave her suit flat, and "?" a
+// price that's the worst case. A step that has no price is left blank.
+fn step_cost(trek: Expedition, outlooks: Forecast, heading: Heading) -> Run {
+  (figure, style) = match step_price.estimate(trek, outlooks, heading) {
+    some(price) => price_figure(price, trek.charge)
+    none => ("  ", palette.muted)
   }
+
+  // The longest figures do without a gap, so that all four fit.
+  Run { text: "{arrow_for(heading)}{figure}{if figure.size < 4 { " " } else { "" }}", style }
+}
+
+fn price_figure(price: Price, charge: suit.Charge) -> (Text, Style) {
+  if price.charge == 0 {
+    return (if price.is_certain { "!!" } else { "!?" }, palette.alarm)
+  }
+
+  change = price.charge - charge
+  figure = "{change}{if price.is_certain { "" } else { "?" }}"
+  if change < 0 { (figure, Style {}) } else { ("+{figure}", palette.good) }
 }
 
 table arrow_for(heading: Heading) -> Str {

@@ -1,16 +1,22 @@
 // What a step would do to her charge. That depends on the next turn's light, so it's a forecast.
 import ./expedition { Expedition }
+import ./forecast { Forecast }
 import ./movement
+import ./sky { Body }
 import ./suit { Charge }
 import ./terrain { Heading, Terrain }
 
 // The least charge that she could be left with. If it's uncertain, sunlight may leave her more.
 pub data Price { charge: Charge, is_certain: Bool }
 
-// Returns none if she would leave the survey area.
-pub fn estimate(trek: Expedition, heading: Heading) -> Price? {
-  next = trek.prospect(:walk(heading)) catch _ { return none }
-  Price { charge: next.charge, is_certain: true }
+// Returns none at the edge of the survey area, or of her map.
+pub fn estimate(trek: Expedition, outlooks: Forecast, heading: Heading) -> Price? {
+  next = try trek.position.neighbor(heading)
+  effort = suit.walking_effort(try trek.chart.at(trek.position), try trek.chart.at(next))
+  outlook = try outlooks.outlook(next, Body.sun.direction(trek.turn + 1))
+  least = suit.after_turn(trek.charge, effort, outlook == :clear)
+  most = suit.after_turn(trek.charge, effort, outlook != :blocked)
+  Price { charge: least, is_certain: least == most }
 }
 
 // Whatever the unmapped ground turns out to be, a step costs no more than its price, and a price
@@ -18,9 +24,18 @@ pub fn estimate(trek: Expedition, heading: Heading) -> Price? {
 pub proof fn never_lies(trek: Expedition, heading: Heading, ground: Terrain) {
   require trek.chart.fits(ground)
 
-  claim if estimate(trek, heading) returns some(price) {
+  claim if estimate(trek, Forecast.new(trek.chart), heading) returns some(price) {
     movement.prospect(ground, trek.position, trek.charge, trek.turn, :walk(heading)) is some(next)
       and next.charge >= price.charge
       and (next.charge == price.charge or not price.is_certain)
+  }
+
+  if trek.position.neighbor(heading) is some(cell) {
+    forecast.never_lies(
+      trek.chart,
+      ground,
+      cell,
+      Body.sun.direction((trek.turn + 1) % sky.turns_per_month),
+    )
   }
 }

@@ -50,7 +50,7 @@ fn show_trek(trek: Expedition, outlooks: Forecast, message: Str) {
 
   ui.row(height: :fill, gap: 1, () => {
     ui.canvas((edit frame) => map_view.draw_live(edit frame, trek))
-    ui.column(width: :fixed(sidebar_width), () => sidebar.show(trek))
+    ui.column(width: :fixed(sidebar_width), () => sidebar.show(trek, outlooks))
   })
 
   ui.canvas(

@@ -37,7 +37,7 @@ test "the instruments show her charge, what each step would cost, and what's in 
   expect press(edit state, "").contains("Sun   E  2.4°  in view")
   screen = press(edit state, "l")
   expect screen.contains("Day 1, 03:00  500 m") and screen.contains("96%")
-  expect screen.contains("↑-7 →-7 ↓-7 ←-7") and screen.contains("Earth N  1.7°  hidden")
+  expect screen.contains("↑-14?→-14?↓-14?←-14?") and screen.contains("Earth N  1.7°  hidden")
 }
 
 test "a step that would leave her flat is marked, and a held key doesn't skip the rescue" {
@@ -96,6 +96,12 @@ test "the price of a step doesn't give away what the forecast can't know" {
   var state = App { trek: Expedition.new(each(hilly, plain_with_pit())) }
   expect press(edit state, "fk").contains("2.4°  uncertain")
   expect press(edit state, "f").contains("Step ↑-4? →-4 ↓-4? ←-4?")
+}
+
+test "a step that leaves her flat only if it ends in shadow is marked as a risk" {
+  var state = on_the_plain()
+  expect press(edit state, "l" + " ".repeat(42)).contains("Step ↑!? →!? ↓-7 ←!?")
+  expect press(edit state, "fj").contains("Sun   NE 2.9°  in view")
 }
 
 test "she is told when her suit is low, and when she can send what she has logged" {
