@@ -143,6 +143,12 @@ test "she is told why an action is refused, and a step off the edge has no price
   expect screen.contains("The survey area ends here.") and screen.contains("Step ↑   →+0")
 }
 
+test "the forecast's marker doesn't turn day 14 into day 1, or day 4" {
+  var state = on_the_plain()
+  screen = press(edit state, "f" + ">".repeat(13) + each("", "."))
+  expect not screen.contains("'1^") and not screen.contains("'^4")
+}
+
 test "the forecast switches from Earth back to the Sun" {
   var state = on_the_plain()
   expect press(edit state, "fee").contains("Sun forecast")
