@@ -244,11 +244,12 @@ fn Screen.check_timeline(self, trek: Expedition, cell: Cell, first: Turn) {
   days = @text(day_row, strip_column, width)
   for i, byte in days.bytes {
     if byte != '^' { expect (byte == '\'') == ((first + i) % 8 == 0) }
-    if byte == '\'' {
-      (number, _) = days[i + 1..].cut(' ')
-      if not number.contains("^") {
-        expect number == "{(first + i) / 8 + 1}" or (number == "" and i + 3 > width)
-      }
+    if (first + i) % 8 == 0 {
+      // A day's number is whole, and is left out only where the edge or the marker would cut it.
+      number = "{(first + i) / 8 + 1}"
+      slot = days[i + 1..].first_bytes(7)
+      has_room = slot.size >= number.size and not slot[..number.size].contains("^")
+      expect slot.replace("^", " ").trim_end() == if has_room { number } else { "" }
     }
   }
 }
