@@ -23,8 +23,9 @@ pub fn draw(edit frame: Frame, outlooks: Forecast, cell: Cell, now: Turn, marked
   for turn in first.round_up(turns_per_day)..first + width by turns_per_day {
     (column, label) = (label_width + turn - first, "'{sky.day(turn)}")
 
-    // A number that the edge cut short would name the wrong day.
-    fits = column + label.size <= frame.columns
+    // A number that the edge or the marker cut short would name the wrong day.
+    is_covered = marked is some(at) and turn < at < turn + label.size
+    fits = column + label.size <= frame.columns and not is_covered
     frame.put(column, 2, if fits { label } else { "'" }, palette.muted)
   }
 
