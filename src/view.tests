@@ -110,6 +110,13 @@ test "she is told when her suit is low, and when she can send what she has logge
   expect press(edit state, "l" + " ".repeat(21)).contains("Find sunlight!")
 }
 
+test "she isn't told to drill when that would leave her suit flat" {
+  var state = on_the_plain()
+  screen = press(edit state, "hdll" + " ".repeat(33))
+  expect state.trek.charge == 16 and state.trek.count(:logged) == 1
+  expect screen.contains("running low") and not screen.contains("Press d")
+}
+
 test "the whole briefing and the legend fit on a small screen" {
   var state = App.begin(1)
   screen = press(edit state, "")
