@@ -62,13 +62,22 @@ pub fn App.open_forecast(edit self) {
 pub fn App.act(edit self, action: Action) {
   @message.clear()
   outcome = @trek.act(action) catch refusal { return @message.add(refusal.message) }
+  is_low = @trek.charge <= low_charge
   if outcome == :rescued {
     @dialog = :rescued
+  } else if action == :drill and is_low and not @trek.sees(:sun) {
+    @message = "Sample logged. Your suit is running low. Find sunlight!"
   } else if action == :drill {
     @message = "Sample logged. Find a view of Earth, and press t to bank it."
   } else if @trek.site_here() is some(site) and @trek.samples[site] == :in_ground {
-    @message = "This is site {site + 1}. Press d to drill."
-  } else if @trek.charge <= low_charge and not @trek.sees(:sun) {
+    advice = if is_low {
+      "Your suit is running low, and drilling may leave it flat."
+    } else {
+      "Press d to drill."
+    }
+
+    @message = "This is site {site + 1}. {advice}"
+  } else if is_low and not @trek.sees(:sun) {
     @message = "Your suit is running low. Find sunlight!"
   } else if @trek.count(:logged) > 0 and @trek.sees(:earth) {
     @message = "Earth is in view. Press t to bank your samples and save."
