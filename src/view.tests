@@ -143,6 +143,12 @@ test "after a transmission that failed, nothing is shown as banked or saved" {
     and press(edit state, "q").contains("Quit without saving?")
 }
 
+test "she is told why a transmission failed, however long the file's name is" {
+  var state = on_the_plain()
+  state.transmit("no-such-folder/of-saved-games/sunlight-and-earthlight/second-expedition.save")
+  expect press(edit state, "").contains("no such file or folder")
+}
+
 test "she is told why an action is refused, and a step off the edge has no price" {
   var state = on_the_plain()
   expect press(edit state, "d").contains("nothing to drill for here") and state.trek.turn == 0
