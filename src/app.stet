@@ -89,7 +89,7 @@ pub fn App.transmit(edit self, save_file: Path) {
     @message = match e {
       expedition.Refusal(refusal) => "{refusal.message}"
       radio.SaveProblem(problem) => "Not sent: {problem.message}."
-      io.Error(reason) => "Not sent: {reason}"
+      io.Error(failure) => "Not sent: {failure.reason} ({save_file.display()})."
     }
 
     return
