@@ -1,6 +1,7 @@
 import bytes
 import sim
 import system { FakeDisk, FakeLog }
+import tasks
 import ./fixtures { plain_with_pit, with_ice, with_rock }
 import ./world
 
@@ -83,4 +84,26 @@ test "whatever the disk does, retrying banks the sample once, and it survives a 
   expect total == trek.count(:banked) and total + trek.count(:logged) == 1
   Disk.restart(Sim.below(9))
   if total == 1 { expect load("save") == trek }
+}
+
+test "a game that's stuck in the middle of a save doesn't freeze another" {
+  var trek = with_ice()
+
+  // A save locks two bytes far past the end of a hidden file. Cutting one short shows us its name.
+  Disk.power_loss_after = 1
+  expect transmit(edit trek, "save") fails _
+  hidden = Fs.files.keys()[0]
+  Disk.restart(0)
+  held = io.open_to_write("./{hidden}")
+  expect Disk.lock(held.handle, 1 << 62, 2, :exclusive) == :done
+
+  began = Clock.monotonic()
+  tasks.limit_waits(1m, () => {
+    expect transmit(edit trek, "save") fails io.Error { reason: :busy, .. }
+  })
+
+  expect Clock.monotonic() - began < 5s
+
+  _ = take held
+  expect transmit(edit trek, "save") == 1
 }
