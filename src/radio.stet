@@ -14,6 +14,9 @@ pub table SaveProblem | message: LogLine {
 // No real game counts this far, and one that's below it can't be played until a count overflows.
 const max_count = 1 << 55
 
+// How long a transmission waits for another game's to end. No key is answered meanwhile.
+const max_wait = 3s
+
 // Returns none if nothing has been saved there yet.
 pub fn load(path: Path) -> Expedition? {
   claim if succeeds and result is some(saved) { saved.world.is_fair() }
@@ -51,7 +54,7 @@ pub fn save(trek: Expedition, path: Path) {
   claim if succeeds { io.update(path: path) returned _ }
   claim never uses files except [io.update]
 
-  io.update(path, contents => replacement(contents, trek))
+  io.update(path, wait: max_wait, contents => replacement(contents, trek))
 }
 
 // What to write over a file's contents. Another copy of the game may be using the same file.
