@@ -48,6 +48,13 @@ test "a save that's cut short is refused" (position: u16) {
   expect decode(whole[..Int(position) % whole.size]) fails :unreadable
 }
 
+test "a file that's far too large to be a save is refused without being read in" {
+  var trek = with_ice()
+  Fs.files["film"] = List.filled(2_000_000, u8(0))
+  expect load("film") fails io.Error { reason: :too_large, .. }
+  expect transmit(edit trek, "film") fails io.Error { reason: :too_large, .. }
+}
+
 test "a well-formed save is refused if its world fails inspection" {
   var place = plain_with_pit()
   place.sites[1].material = :ice
