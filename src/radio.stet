@@ -14,6 +14,9 @@ pub table SaveProblem | message: LogLine {
 // No real game counts this far, and one that's below it can't be played until a count overflows.
 const max_count = 1 << 55
 
+// A save takes at most about 12 KB.
+const max_file_size = 1_000_000
+
 // How long a transmission waits for another game's to end. No key is answered meanwhile.
 const max_wait = 3s
 
@@ -21,7 +24,7 @@ const max_wait = 3s
 pub fn load(path: Path) -> Expedition? {
   claim if succeeds and result is some(saved) { saved.world.is_fair() }
 
-  contents = io.read(path) catch io.Error { reason: :missing, .. } { return none }
+  contents = io.read(path, max_file_size) catch io.Error { reason: :missing, .. } { return none }
   trek = decode(contents)
   if max(trek.turn, trek.rescues) > max_count or not trek.world.passes_inspection() {
     fail SaveProblem.unplayable
@@ -54,7 +57,7 @@ pub fn save(trek: Expedition, path: Path) {
   claim if succeeds { io.update(path: path) returned _ }
   claim never uses files except [io.update]
 
-  io.update(path, wait: max_wait, contents => replacement(contents, trek))
+  io.update(path, max_file_size, wait: max_wait, contents => replacement(contents, trek))
 }
 
 // What to write over a file's contents. Another copy of the game may be using the same file.

@@ -3,6 +3,7 @@ import sim
 import system { FakeDisk, FakeLog }
 import tasks
 import ./fixtures { plain_with_pit, with_ice, with_rock }
+import ./terrain { Heading }
 import ./world
 
 with Fs, Disk, FileInfo, FileControl = FakeDisk.new(), Log = FakeLog.new()
@@ -53,6 +54,22 @@ test "a file that's far too large to be a save is refused without being read in"
   Fs.files["film"] = List.filled(2_000_000, u8(0))
   expect load("film") fails io.Error { reason: :too_large, .. }
   expect transmit(edit trek, "film") fails io.Error { reason: :too_large, .. }
+}
+
+test "a game with all of its ground mapped is well within that limit" {
+  var trek = fixtures.after([])
+  for (heading, steps) in [
+    (Heading.north, 10),
+    (:west, 20),
+    (:south, 20),
+    (:east, 40),
+    (:north, 20),
+  ] {
+    for _ in 0..steps { _ = trek.act(:walk(heading)) }
+  }
+
+  expect trek.chart.mapped_count() == 2400 and transmit(edit trek, "save") == 0
+  expect load("save") == trek and io.read("save").size < 13_000
 }
 
 test "a well-formed save is refused if its world fails inspection" {
