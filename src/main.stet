@@ -33,6 +33,13 @@ const time_to_stop = 5s
 const random_seeds = 1_000_000
 
 fn begin(path: Path, seed: u32?) -> App {
+  // If there's a save, she carries on from just that.
+  claim if succeeds {
+    last radio.load(from) returned loaded
+      and from == path
+      and (loaded is none or loaded == result.trek)
+  }
+
   saved = radio.load(path) else return App.begin(seed else u32(Random.below(random_seeds)))
   if seed is not none and seed != saved.world.seed { fail radio.SaveProblem.other_world }
   App.resume(saved)

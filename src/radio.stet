@@ -24,6 +24,14 @@ const max_wait = 3s
 pub fn load(path: Path) -> Expedition? {
   claim if succeeds and result is some(saved) { saved.world.is_fair() }
 
+  // It gives the game that's in the file, and never takes a file that it has read for a missing
+  // one.
+  claim if succeeds and result is some(saved) {
+    any io.read(from, _) returned held { from == path and save_format.decode(held) == saved }
+  }
+
+  claim if succeeds and io.read returned _ { result is not none }
+
   contents = io.read(path, max_file_size) catch io.Error { reason: :missing, .. } { return none }
   trek = decode(contents)
   if max(trek.turn, trek.rescues) > max_count or not trek.world.passes_inspection() {
