@@ -8,12 +8,17 @@
   trap a player who saved in the dark with no charge, so she is rescued to the lander instead.
 - **Should a save from the first release still load?** It has no checksum, so not all damage to it
   shows. Refusing it would lose banked samples, so it loads if its world is the one that its seed gives.
+- **Should a game take over samples that are banked only in its file?** That happens if another copy
+  banked them, or if the disk reported a failure after taking a save. Until she has drilled them
+  herself, or restarts, her transmissions are refused. Taking them over would let her save at once,
+  but a transmission would then bank more than she has logged.
 
 ## Rules that must always hold
 1. I'm in sunlight, or in radio contact, exactly when no ground blocks my line to the Sun, or to Earth.
 2. Only sunlight charges my suit, unless I'm rescued, and ice lies only where the Sun never reaches.
 3. A forecast never lies. If ground that I haven't mapped could shade a cell, it says "uncertain".
-4. A transmission banks exactly the samples that I've logged, once each. One that fails banks nothing.
+4. A transmission banks exactly the samples that I've logged, once each. One that fails banks nothing
+   in my game, though a failing disk may still have taken it.
 5. My game is saved only with Earth in view, and a sample that I've banked is never lost.
 6. I can always still finish the expedition.
 7. The screen shows the light as it is, and the forecast for the cell and the turn that I asked about.
@@ -35,8 +40,8 @@
 - The five ice sites and three rock sites are marked from the start. Banking them all wins.
 - Quitting loses everything since the last transmission. `q` asks first, and Ctrl-C doesn't.
 - A transmission fails if the save can't be written, or if the file holds another expedition, isn't a
-  save, or has a sample banked that this game lacks. If the disk reports a failure after it has taken
-  the save, the file is ahead of the game until the next transmission or a restart.
+  save, or has a sample banked that this game lacks. It also fails after waiting 3 s for another
+  game's transmission to end. A file of over 1 MB isn't read.
 - A new world that fails inspection is drawn again, so a seed still always gives the same one. A save
   whose world fails it is refused, as is one that counts over 2^55 turns or rescues.
 - `--seed` with a file that holds another seed is refused. A new expedition needs a new file.

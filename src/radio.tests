@@ -3,6 +3,7 @@ import sim
 import system { FakeDisk, FakeLog }
 import tasks
 import ./fixtures { plain_with_pit, with_ice, with_rock }
+import ./movement { Action }
 import ./terrain { Heading }
 import ./world
 
@@ -130,4 +131,19 @@ test "a game that's stuck in the middle of a save doesn't freeze another" {
 
   _ = take held
   expect transmit(edit trek, "save") == 1
+}
+
+test "if the disk fails after taking a save, the file is ahead until she sends that sample" {
+  var trek = with_ice()
+  Fs.syncs_before_failure = 1
+  expect transmit(edit trek, "save") fails io.Error { .. }
+  Fs.syncs_before_failure = none
+  expect trek == with_ice() and load("save")?.samples == [:banked, :in_ground]
+
+  _ = trek.act(:walk(:east))
+  while trek.act(:rest) == :done {}
+  expect transmit(edit trek, "save") fails SaveProblem.more_banked
+
+  for action in [Action.walk(:east), :drill, :walk(:west)] { _ = trek.act(action) }
+  expect transmit(edit trek, "save") == 1 and load("save") == trek
 }
