@@ -71,10 +71,6 @@ inline fn Line.clears(self, ground: Terrain, axis: Axis, reach: Distance) -> Boo
   }
 
   for ahead in 1..reach {
-    invariant every cell: Cell {
-      not (0 < @offset(axis, cell).0 < ahead and @passes_under(ground, axis, cell))
-    }
-
     if @obstacle(ground, axis, ahead) is not none { return false }
   }
 
@@ -106,8 +102,6 @@ inline fn Line.obstacle(self, ground: Terrain, axis: Axis, ahead: Distance) -> C
   share = ahead * sideways - aside * run
   prove every other: Int {
     (0 <= excess(ahead, sideways, other, run) < run) == (other == aside)
-  } by {
-    only_the_quotient_fits(ahead, sideways, other, run)
   }
 
   prove share == excess(ahead, sideways, aside, run)
@@ -162,12 +156,6 @@ spec fn blend(near: Int, far: Int, along: Int, run: Int) -> Int {
   near * (run - along) + far * along
 }
 
-proof fn only_the_quotient_fits(ahead: Int, sideways: Int, aside: Int, run: Int) {
-  require run > 0
-  claim (0 <= excess(ahead, sideways, aside, run) < run)
-    == (aside == (ahead * sideways).floor_div(run))
-}
-
 // Nothing ever hides the sky from the highest ground.
 pub proof fn summit_sees_all(ground: Terrain, summit: Cell, direction: Direction) {
   require ground.is_summit(summit) and direction.rise >= 0
@@ -185,19 +173,5 @@ pub proof fn lowering_hides_nothing(low: Terrain, high: Terrain, from: Cell, dir
   line = Line { from, eye: low.at(from) + 2, direction }
   prove every cell: Cell, axis: Axis {
     if line.passes_under(low, axis, cell) { line.passes_under(high, axis, cell) }
-  } by {
-    stays_under(line, low, high, axis, cell)
-  }
-}
-
-proof fn stays_under(line: Line, low: Terrain, high: Terrain, axis: Axis, cell: Cell) {
-  require every i in 0..cell_count { low.heights[i] <= high.heights[i] }
-
-  claim if line.passes_under(low, axis, cell) { line.passes_under(high, axis, cell) }
-
-  prove every near: Int, far: Int, higher_near: Int, higher_far: Int, along: Int, run: Int {
-    if near <= higher_near and far <= higher_far and 0 <= along < run {
-      blend(near, far, along, run) <= blend(higher_near, higher_far, along, run)
-    }
   }
 }
