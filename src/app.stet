@@ -2,6 +2,8 @@
 import io
 import ./expedition { Expedition }
 import ./movement { Action }
+import ./plan { Plan }
+import ./projection { Entry, Knowledge }
 import ./radio
 import ./sky { Body, Turn, turns_per_month }
 import ./suit { low_charge }
@@ -24,9 +26,9 @@ pub fn Query.shift(edit self, turns: Int) {
   @turns_ahead = (@turns_ahead + turns).clamp(1, turns_per_month)
 }
 
-pub fn Query.switch_body(edit self) {
-  @body = if @body == :sun { :earth } else { :sun }
-}
+pub fn Query.switch_body(edit self) { @body = @body.other() }
+
+pub type Revision = add(Entry) | remove_last | clear
 
 pub data App {
   trek: Expedition,
@@ -37,6 +39,10 @@ pub data App {
   dialog: Dialog? = none,
   // This is none unless the forecast is open.
   query: Query? = none,
+  // It starts from where she stands, so anything else that moves her or the clock discards it.
+  draft: Plan = Plan.new(),
+  // Whose forecast the plan's map shows. This is none unless the plan is open.
+  plan_map: Body? = none,
 }
 
 pub fn App.begin(seed: u32) -> App {
@@ -59,9 +65,31 @@ pub fn App.open_forecast(edit self) {
   @query = Query { cursor: @trek.position }
 }
 
+pub fn App.open_plan(edit self) {
+  @message.clear()
+  @plan_map = :sun
+}
+
+pub fn App.close_plan(edit self) {
+  @message.clear()
+  @plan_map = none
+}
+
+// Changes the plan, or says why it can't be changed.
+pub fn App.revise(edit self, revision: Revision) {
+  @message.clear()
+  known = Knowledge.of(@trek)
+  match revision {
+    :add(entry) => @draft.add(known, entry) catch refusal { @message.add(refusal.message) }
+    :remove_last => @draft.remove_last()
+    :clear => @draft.clear()
+  }
+}
+
 pub fn App.act(edit self, action: Action) {
   @message.clear()
   outcome = @trek.act(action) catch refusal { return @message.add(refusal.message) }
+  @draft.clear()
   is_low = @trek.charge <= low_charge
   if outcome == :rescued {
     @dialog = :rescued

@@ -21,6 +21,12 @@ pub fn show_forecast(body: Body) {
   pair(blocked, "hidden", palette.unmapped, "unmapped")
 }
 
+pub fn show_plan(body: Body) {
+  ui.label("Map: {body.title} forecast", style: palette.body(body))
+  show_forecast(body)
+  pair(palette.route, "route", palette.cursor, "its end")
+}
+
 fn swatch(has_sun: Bool, has_earth: Bool) -> Tile {
   palette.ground(has_sun, has_earth, typical_height)
 }

@@ -1,10 +1,12 @@
 // Draws the ground from above. A cell is two characters wide, so that it looks square.
 import extra/tui { Frame }
 import ./app { Query }
+import ./chart { Chart }
 import ./expedition { Expedition }
 import ./forecast { Forecast, Outlook }
 import ./palette { Tile }
-import ./sky { Body }
+import ./projection { Projection }
+import ./sky { Body, Turn }
 import ./terrain { Cell, cell_at, columns, rows }
 
 // The part of the survey area that's on the screen, in cells.
@@ -44,7 +46,7 @@ fn Window.put_ground(self, edit frame: Frame, cell: Cell, tile: Tile) {
 pub fn draw_live(edit frame: Frame, trek: Expedition) {
   claim before Window.put_ground(_, _, cell, tile) { tile.glyphs == live_glyphs(trek, cell) }
 
-  draw(edit frame, trek, none, cell => {
+  draw(edit frame, trek, none, [], cell => {
     height = trek.chart.at(cell) else return palette.unmapped
     has_sun = Body.sun.is_in_view(trek.world.ground, cell, trek.turn)
     has_earth = Body.earth.is_in_view(trek.world.ground, cell, trek.turn)
@@ -73,12 +75,45 @@ pub fn draw_forecast(edit frame: Frame, trek: Expedition, outlooks: Forecast, qu
     tile.glyphs == forecast_glyphs(query.body, outlooks.outlook(cell, asked))
   }
 
-  direction = query.body.direction(trek.turn + query.turns_ahead)
-  draw(edit frame, trek, query.cursor, cell => {
-    (some(outlook), some(height)) =
-      (outlooks.outlook(cell, direction), trek.chart.at(cell)) else return palette.unmapped
-    palette.forecast_ground(query.body, outlook, height)
-  })
+  turn = trek.turn + query.turns_ahead
+  draw(
+    edit frame,
+    trek,
+    query.cursor,
+    [],
+    cell => forecast_tile(trek.chart, outlooks, query.body, cell, turn),
+  )
+}
+
+pub fn draw_plan(
+  edit frame: Frame,
+  trek: Expedition,
+  outlooks: Forecast,
+  way: Projection,
+  body: Body,
+) {
+  proved require outlooks == Forecast.new(trek.chart)
+
+  // Each cell has its own forecast, for the plan's last turn.
+  claim before Window.put_ground(_, _, cell, tile) {
+    tile.glyphs == forecast_glyphs(body, outlooks.outlook(cell, body.direction(way.end().turn)))
+  }
+
+  end = way.end()
+  route = way.waypoints.map(point => point.cell)
+  draw(
+    edit frame,
+    trek,
+    end.cell,
+    route,
+    cell => forecast_tile(trek.chart, outlooks, body, cell, end.turn),
+  )
+}
+
+fn forecast_tile(map: Chart, outlooks: Forecast, body: Body, cell: Cell, turn: Turn) -> Tile {
+  outlook = outlooks.outlook(cell, body.direction(turn)) else return palette.unmapped
+  height = map.at(cell) else return palette.unmapped
+  palette.forecast_ground(body, outlook, height)
 }
 
 spec fn forecast_glyphs(body: Body, outlook: Outlook?) -> Str {
@@ -90,7 +125,13 @@ spec fn forecast_glyphs(body: Body, outlook: Outlook?) -> Str {
   }
 }
 
-fn draw(edit frame: Frame, trek: Expedition, cursor: Cell?, ground_tile: fn(Cell) -> Tile) {
+fn draw(
+  edit frame: Frame,
+  trek: Expedition,
+  cursor: Cell?,
+  route: [Cell],
+  ground_tile: fn(Cell) -> Tile,
+) {
   if frame.columns < 2 or frame.rows == 0 { return }
   window = Window.around(cursor else trek.position, frame)
   for y in window.top..window.top + window.height {
@@ -99,6 +140,7 @@ fn draw(edit frame: Frame, trek: Expedition, cursor: Cell?, ground_tile: fn(Cell
     }
   }
 
+  for cell in route { window.put(edit frame, cell, palette.route) }
   window.put(edit frame, trek.world.lander, palette.lander)
   for i, site in trek.world.sites {
     sample = trek.samples[i]

@@ -38,6 +38,11 @@ pub const cursor = Tile {
   style: Style { color: :rgb(0, 0, 0), background: :rgb(255, 255, 255) },
 }
 
+pub const route = Tile {
+  glyphs: "##",
+  style: Style { color: :rgb(255, 255, 255), background: :rgb(20, 130, 110) },
+}
+
 pub const lander = Tile {
   glyphs: "/\\",
   style: Style { color: :rgb(255, 255, 255), background: :rgb(110, 60, 170), bold: true },

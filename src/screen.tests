@@ -103,7 +103,12 @@ fn site_marker(trek: Expedition, index: Size) -> Text {
 }
 
 // Checks the squares that show a marker or unmapped ground, and returns the rest.
-fn Screen.bare_ground(self, trek: Expedition, cursor: Cell? = none) -> Map<Cell, Square> {
+fn Screen.bare_ground(
+  self,
+  trek: Expedition,
+  cursor: Cell? = none,
+  route: [Cell] = [],
+) -> Map<Cell, Square> {
   squares = if cursor is some(cell) { @map("[]", cell) } else { @map("@@", trek.position) }
   var bare = Map<Cell, Square>()
   for cell, square in squares {
@@ -118,6 +123,8 @@ fn Screen.bare_ground(self, trek: Expedition, cursor: Cell? = none) -> Map<Cell,
       expect square.glyphs == site_marker(trek, index)
     } else if cell == trek.world.lander {
       expect square.glyphs == "/\\"
+    } else if route.has(cell) {
+      expect square.glyphs == "##"
     } else if trek.chart.at(cell) is none {
       expect square.glyphs == "░░"
     } else {
@@ -328,4 +335,35 @@ test "each step does what the sidebar said, which is the worst case if the light
   }
 
   expect seen.size == 3
+}
+
+test "the plan's map, sidebar and strips are for its last cell and turn, and its route is marked" {
+  (body, keys, size) =
+    each((Body.sun, "", small), (Body.earth, "e", small), (Body.sun, "ee", large))
+  var state = under_way(1), seen = Set<Outlook>()
+  Cell { x, y } = state.trek.position
+  route = [Cell { x: x + 1, y }, Cell { x: x + 2, y }, Cell { x: x + 2, y: y - 1 }]
+  end = Cell { x: x + 2, y: y - 2 }
+  bounds = Bounds.of(state.trek)
+  for cell, square in press(edit state, "pll     kk{keys}", size)
+      .bare_ground(state.trek, end, route) {
+    verdict = bounds.verdict(body, cell, 21)
+    seen.add(verdict)
+    match verdict {
+      :clear => expect square.shows_light(body == :sun, body == :earth)
+      :blocked => expect square.shows_light(false, false)
+      :uncertain => expect square.glyphs == "? "
+    }
+  }
+
+  expect seen.size == 3
+  screen = press(edit state, "")
+  expect screen.sidebar(0) == "Plan: 9 turns" and screen.sidebar(1) == clock(21)
+  for (row, shown) in [(4, Body.sun), (5, Body.earth)] {
+    expect screen.sidebar(row).starts_with(strip_row(shown).1)
+    expect screen.sidebar(row).ends_with(wording(bounds.verdict(shown, end, 21)).1)
+  }
+
+  expect screen.sidebar(10) == "Map: {body.title} forecast"
+  screen.check_timeline(state.trek, end, 22)
 }

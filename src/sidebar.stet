@@ -6,6 +6,8 @@ import ./expedition { Expedition }
 import ./forecast { Forecast, Outlook }
 import ./legend
 import ./palette
+import ./plan
+import ./projection { Knowledge, Projection, Verdict }
 import ./sky { Body, Turn, hours_per_turn, turns_per_day }
 import ./step_price { Price }
 import ./suit { full_charge, low_charge }
@@ -62,6 +64,39 @@ pub fn show_forecast(trek: Expedition, outlooks: Forecast, query: Query) {
   show_sites(trek)
   ui.label("")
   legend.show_forecast(query.body)
+}
+
+pub fn show_plan(known: Knowledge, way: Projection, mapped_body: Body) {
+  // Each verdict is for the plan's last cell and turn.
+  claim before show_body(body, turn, outlook) {
+    turn == way.end().turn
+      and outlook == known.outlooks.outlook(way.end().cell, body.direction(turn))
+  }
+
+  end = way.end()
+  ui.label("Plan: {way.turns().with_noun("turn", "turns")}", style: Style { bold: true })
+  ui.label(clock(end.turn))
+  ui.label(
+    if end.worst == end.best { "Suit {end.worst}%" } else { "Suit {end.worst} to {end.best}%" }
+  )
+  ui.label("Lowest {way.lowest_charge()}%")
+  for body in Body.all {
+    show_body(body, end.turn, known.outlook(body, end.cell, end.turn))
+  }
+
+  show_verdict(way.verdict())
+  ui.label("")
+  ui.label("{way.waypoints.size - 1} of {plan.max_entries} entries", style: palette.muted)
+  ui.label("")
+  legend.show_plan(mapped_body)
+}
+
+fn show_verdict(verdict: Verdict) {
+  match verdict {
+    :safe => ui.label("Safe", style: palette.good)
+    :may_run_flat(turn) => ui.label("May run flat at turn {turn}", style: palette.alarm)
+    :flat(turn) => ui.label("Flat by turn {turn}", style: palette.alarm)
+  }
 }
 
 fn clock(turn: Turn) -> Text {

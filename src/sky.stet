@@ -21,6 +21,10 @@ pub table Body | title: Str {
   earth        | "Earth"
 }
 
+pub fn Body.other(self) -> Body {
+  if self == :sun { :earth } else { :sun }
+}
+
 // In degrees, clockwise from north and above level.
 pub data Angles { bearing: F64, elevation: F64 }
 

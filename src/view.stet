@@ -7,8 +7,10 @@ import ./expedition { Expedition, keeps_gains }
 import ./forecast { Forecast }
 import ./map_view
 import ./palette
+import ./plan { Plan }
+import ./projection { Knowledge }
 import ./sidebar
-import ./sky { turns_per_day }
+import ./sky { Body, turns_per_day }
 import ./terrain { Heading }
 import ./timeline
 
@@ -32,6 +34,9 @@ pub fn show(edit app: App, save_file: Path) {
   if app.query is some(query) {
     show_forecast(app.trek, outlooks, query)
     handle_forecast_keys(edit app)
+  } else if app.plan_map is some(body) {
+    show_plan(app.trek, app.draft, body, app.message)
+    handle_plan_keys(edit app, body)
   } else {
     show_trek(app.trek, outlooks, app.message)
     handle_trek_keys(edit app, save_file)
@@ -59,7 +64,7 @@ fn show_trek(trek: Expedition, outlooks: Forecast, message: Str) {
   )
   ui.label(message)
   ui.label(
-    "arrows walk  space rest  d drill  t transmit  f forecast  ? help  q quit",
+    "arrows walk  space rest  d drill  t transmit  p plan  f forecast  ? help  q quit",
     style: palette.muted,
   )
 }
@@ -70,6 +75,35 @@ fn handle_trek_keys(edit app: App, save_file: Path) {
   if ui.is_pressed(:char('d')) { app.act(:drill) }
   if ui.is_pressed(:char('t')) { app.transmit(save_file) }
   if ui.is_pressed(:char('f')) { app.open_forecast() }
+  if ui.is_pressed(:char('p')) { app.open_plan() }
+}
+
+fn show_plan(trek: Expedition, draft: Plan, body: Body, message: Str) {
+  known = Knowledge.of(trek)
+  way = known.project(draft.entries)
+  end = way.end()
+  ui.row(height: :fill, gap: 1, () => {
+    ui.canvas((edit frame) => map_view.draw_plan(edit frame, trek, known.outlooks, way, body))
+    ui.column(width: :fixed(sidebar_width), () => sidebar.show_plan(known, way, body))
+  })
+
+  ui.canvas(
+    height: :fixed(timeline.height),
+    (edit frame) => timeline.draw(edit frame, known.outlooks, end.cell, end.turn, none),
+  )
+  ui.label(message)
+  ui.label("arrows space d t add  Backspace undo  c clear  e map  p back", style: palette.muted)
+}
+
+fn handle_plan_keys(edit app: App, body: Body) {
+  if pressed_heading() is some(heading) { app.revise(:add(:act(:walk(heading)))) }
+  if ui.is_pressed(:char(' ')) { app.revise(:add(:act(:rest))) }
+  if ui.is_pressed(:char('d')) { app.revise(:add(:act(:drill))) }
+  if ui.is_pressed(:char('t')) { app.revise(:add(:transmit)) }
+  if ui.is_pressed(:backspace) { app.revise(:remove_last) }
+  if ui.is_pressed(:char('c')) { app.revise(:clear) }
+  if ui.is_pressed(:char('e')) { app.plan_map = body.other() }
+  if ui.is_pressed(:char('p')) or ui.is_pressed(:escape) { app.close_plan() }
 }
 
 fn show_forecast(trek: Expedition, outlooks: Forecast, query: Query) {

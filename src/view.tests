@@ -167,7 +167,7 @@ test "the forecast switches from Earth back to the Sun" {
   expect press(edit state, "fee").contains("Sun forecast")
 }
 
-const every_key = "hjkl dtf,.<>e?qn\r\x1b"
+const every_key = "hjkl dtf,.<>e?qn\r\x1bpc\x7f"
 
 test "any keys can be pressed on a screen of any size" (choices: List<u8>, width: u8, height: u8) {
   var state = on_the_plain()
@@ -175,7 +175,9 @@ test "any keys can be pressed on a screen of any size" (choices: List<u8>, width
     key = Char(every_key[choice % every_key.size])
     screen = press(edit state, "{key}", (width, height % 64))
     if width >= 30 and height % 64 >= 8 and state.dialog is none {
-      expect screen.contains(if state.query is none { "@@" } else { "[]" })
+      expect screen.contains(
+        if state.query is none and state.plan_map is none { "@@" } else { "[]" }
+      )
     }
   }
 }
