@@ -5,6 +5,7 @@ import ./movement { Action }
 import ./plan { Plan }
 import ./projection { Entry, Knowledge }
 import ./radio
+import ./shortcut
 import ./sky { Body, Turn, turns_per_month }
 import ./suit { low_charge }
 import ./terrain { Cell, Heading }
@@ -28,7 +29,7 @@ pub fn Query.shift(edit self, turns: Int) {
 
 pub fn Query.switch_body(edit self) { @body = @body.other() }
 
-pub type Revision = add(Entry) | remove_last | clear
+pub type Revision = add(Entry) | remove_last | clear | seek(Body) | recharge
 
 pub data App {
   trek: Expedition,
@@ -83,6 +84,12 @@ pub fn App.revise(edit self, revision: Revision) {
     :add(entry) => @draft.add(known, entry) catch refusal { @message.add(refusal.message) }
     :remove_last => @draft.remove_last()
     :clear => @draft.clear()
+    :seek(body) => shortcut.seek(edit @draft, known, body) catch impasse {
+      @message.add(shortcut.explain(impasse))
+    }
+    :recharge => shortcut.recharge(edit @draft, known) catch impasse {
+      @message.add(shortcut.explain(impasse))
+    }
   }
 }
 

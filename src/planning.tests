@@ -4,6 +4,9 @@ import extra/term_ui as ui
 import ./app { App }
 import ./expedition { Expedition }
 import ./fixtures { plain_with_pit }
+import ./projection { Knowledge }
+import ./sky { Body }
+import ./terrain { Cell }
 import ./view
 
 with Fs, Disk, FileInfo, FileControl = FakeDisk.new(), Log = FakeLog.new()
@@ -39,6 +42,12 @@ fn landed(seed: u32) -> App {
 
 fn on_the_plain() -> App { App { trek: Expedition.new(plain_with_pit()) } }
 
+// How far east and south of `origin` the plan ends.
+fn offset(state: App, origin: Cell) -> (Int, Int) {
+  end = Knowledge.of(state.trek).project(state.draft.entries).end().cell
+  (end.x - origin.x, end.y - origin.y)
+}
+
 test "a plan shows the range of her charge, and drafting it changes nothing in the game" {
   var state = landed(1)
   var screen = press(edit state, "p" + "l".repeat(14))
@@ -58,6 +67,9 @@ test "a transmission out of sight of Earth, and a drilling with no sample, are r
   expect lists(screen, ["Plan: 4 turns", "Suit 100%"]) and screen.lines()[5].ends_with("hidden")
   expect press(edit state, "t").contains("Earth is forecast to be hidden")
   expect press(edit state, "d").contains("no sample to drill") and state.draft.entries.size == 4
+
+  expect lists(press(edit state, "rt"), ["Plan: 6 turns", "7 of 240 entries"])
+  expect state.draft.entries[4..] == [:act(:walk(:west)), :act(:walk(:west)), :transmit]
 }
 
 test "a plan takes 240 entries, and a rest by hand discards it" {
@@ -75,6 +87,8 @@ test "a flat plan takes no more, until its last entry is removed" {
   expect lists(press(edit state, "pjjjd" + " ".repeat(28)), ["Flat by turn 32", "Suit 0%"])
   expect press(edit state, " ").contains("already leaves your suit flat")
   expect lists(press(edit state, backspace), ["Plan: 31 turns", "Suit 2%", "Safe"])
+  expect press(edit state, "s").contains("no way to certain sunlight")
+  expect state.draft.entries.size == 31
 }
 
 test "only a walk, a rest or a drilling that really happens discards the plan" {
@@ -90,4 +104,39 @@ test "only a walk, a rest or a drilling that really happens discards the plan" {
   var state = on_the_plain()
   _ = press(edit state, "{before}pjjp{keys}")
   expect state.draft.entries.size == size and state.plan_map is none
+}
+
+test "s finds sunlight, and w waits there until her suit is full" {
+  var state = landed(1)
+  shaded = press(edit state, "phhhhh")
+  expect lists(shaded, ["Plan: 5 turns", "Suit 80%"]) and shaded.lines()[4].ends_with("hidden")
+  expect press(edit state, "w").contains("No rest to add") and state.draft.entries.size == 5
+  expect lists(press(edit state, "s"), ["Plan: 9 turns", "Suit 71%"])
+  expect offset(state, state.trek.world.lander) == (-4, -3)
+  expect press(edit state, "s").contains("already ends in certain sunlight")
+  expect state.draft.entries.size == 9
+  expect lists(press(edit state, "w"), ["Plan: 15 turns", "Suit 100%", "Lowest 68%"])
+}
+
+test "r finds the way from a crater to a view of Earth" {
+  var state = landed(1)
+  expect lists(press(edit state, "l" + "j".repeat(10) + "pjjjd"), ["Plan: 4 turns", "Suit 56%"])
+  site = state.trek.world.sites[2].cell
+  expect offset(state, site) == (0, 0) and press(edit state, "d").contains("no sample to drill")
+  expect lists(press(edit state, "r"), ["Plan: 10 turns", "Suit 29%"])
+  expect offset(state, site) == (-5, -1)
+  expect press(edit state, "r").contains("already ends with a certain view of Earth")
+}
+
+test "no key in the plan shows anything of unmapped ground" {
+  set_time_limit(120s)
+  var hilly = plain_with_pit()
+  for y in 0..terrain.rows { hilly.ground.set(Cell { x: 49, y }, 2000) }
+  for x in 0..terrain.columns { hilly.ground.set(Cell { x, y: 1 }, 2000) }
+  var state = on_the_plain(), other = App { trek: Expedition.new(hilly) }
+  expect state.trek.chart == other.trek.chart
+  expect Body.all.all(body => state.trek.sees(body) and not other.trek.sees(body))
+  for key in ("ptescrchdtwsw" + "ce" + "l".repeat(19) + "tsrc" + "k".repeat(19) + "trs").chars {
+    expect press(edit state, "{key}") == press(edit other, "{key}")
+  }
 }

@@ -92,7 +92,7 @@ fn show_plan(trek: Expedition, draft: Plan, body: Body, message: Str) {
     (edit frame) => timeline.draw(edit frame, known.outlooks, end.cell, end.turn, none),
   )
   ui.label(message)
-  ui.label("arrows space d t add  Backspace undo  c clear  e map  p back", style: palette.muted)
+  ui.label("s Sun  r radio  w wait  Backspace undo  c clear  e map  p back", style: palette.muted)
 }
 
 fn handle_plan_keys(edit app: App, body: Body) {
@@ -102,6 +102,9 @@ fn handle_plan_keys(edit app: App, body: Body) {
   if ui.is_pressed(:char('t')) { app.revise(:add(:transmit)) }
   if ui.is_pressed(:backspace) { app.revise(:remove_last) }
   if ui.is_pressed(:char('c')) { app.revise(:clear) }
+  if ui.is_pressed(:char('s')) { app.revise(:seek(:sun)) }
+  if ui.is_pressed(:char('r')) { app.revise(:seek(:earth)) }
+  if ui.is_pressed(:char('w')) { app.revise(:recharge) }
   if ui.is_pressed(:char('e')) { app.plan_map = body.other() }
   if ui.is_pressed(:char('p')) or ui.is_pressed(:escape) { app.close_plan() }
 }

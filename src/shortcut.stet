@@ -1,0 +1,95 @@
+// Adds many entries to a plan at once. Each goes through `Plan.add`, as if she had typed it.
+import ./movement { Action }
+import ./plan { Plan }
+import ./projection { Knowledge, Waypoint }
+import ./sky { Body, Turn }
+import ./suit { Charge, full_charge }
+import ./terrain { Cell, cell_count }
+
+// Why a shortcut adds nothing.
+pub type Impasse = already_there(Body) | no_way(Body) | no_rest
+
+pub table explain(impasse: Impasse) -> Str {
+  :already_there(:sun)   => "The plan already ends in certain sunlight."
+  :already_there(:earth) => "The plan already ends with a certain view of Earth."
+  :no_way(:sun)          => "There's no way to certain sunlight that's safe and fits in the plan."
+  :no_way(:earth)        => "There's no way to a certain view of Earth that's safe and fits in the plan."
+  :no_rest               => "No rest to add: that needs a suit of 1 to 99%, certain sunlight and room."
+}
+
+// Adds the quickest safe way to have the Sun, or Earth, certainly in view.
+pub fn seek(edit draft: Plan, known: Knowledge, body: Body) {
+  end = known.project(draft.entries).end()
+  if known.outlook(body, end.cell, end.turn) == :clear { fail Impasse.already_there(body) }
+  actions = search(known, end, body, draft.room()) else fail Impasse.no_way(body)
+  for action in actions { add(edit draft, known, action) }
+}
+
+// Adds rests for as long as they're sure to charge her suit.
+pub fn recharge(edit draft: Plan, known: Knowledge) {
+  if not can_recharge(draft, known) { fail Impasse.no_rest }
+  while can_recharge(draft, known) { add(edit draft, known, :rest) }
+}
+
+fn can_recharge(draft: Plan, known: Knowledge) -> Bool {
+  end = known.project(draft.entries).end()
+  0 < end.worst < full_charge
+    and known.outlook(:sun, end.cell, end.turn + 1) == :clear
+    and draft.room() > 0
+}
+
+fn add(edit draft: Plan, known: Knowledge, action: Action) {
+  draft.add(known, :act(action)) catch _ { panic("a shortcut is safe, mapped and short enough") }
+}
+
+// The best way to be in a cell at some turn. `previous` is an index into the turn before.
+type Reach { cell: Cell, worst: Charge, action: Action, previous: Size }
+
+const moves: List<Action> = [:rest, :walk(:north), :walk(:east), :walk(:south), :walk(:west)]
+
+// More charge never leaves her worse off, so it's enough to keep the most for each cell and turn.
+fn search(known: Knowledge, from: Waypoint, body: Body, max_turns: Size) -> List<Action>? {
+  if from.worst == 0 { return none }
+  var history: List<List<Reach>> = [
+    [Reach { cell: from.cell, worst: from.worst, action: :rest, previous: 0 }],
+  ]
+  for elapsed in 0..max_turns {
+    turn = from.turn + elapsed + 1
+    reached = advance(known, history[elapsed], turn)
+    goals = reached.filter(reach => known.outlook(body, reach.cell, turn) == :clear)
+    if goals.max_by(reach => reach.worst) is some(goal) { return retrace(history, goal) }
+    history.push(reached)
+  }
+
+  none
+}
+
+// Where a rest or a step could take her by `turn`, without the worst case reaching 0.
+fn advance(known: Knowledge, before: [Reach], turn: Turn) -> List<Reach> {
+  var best: List<Reach?> = List.filled(cell_count, none)
+
+  // A sight line is slow, so each cell's is followed only once.
+  var sunlit: List<Bool?> = List.filled(cell_count, none)
+  for previous, reach in before {
+    for action in moves {
+      (cell, effort) = known.leg(reach.cell, action) else continue
+      at = cell.index()
+      is_sunlit = sunlit[at] else (known.outlook(:sun, cell, turn) == :clear)
+      sunlit[at] = is_sunlit
+      worst = suit.after_turn(reach.worst, effort, is_sunlit)
+      if worst > (best[at]?.worst else 0) { best[at] = Reach { cell, worst, action, previous } }
+    }
+  }
+
+  best.filter_map(reach => reach)
+}
+
+fn retrace(history: [List<Reach>], goal: Reach) -> List<Action> {
+  var actions = List<Action>(), reach = goal
+  for earlier in reverse history {
+    actions.push(reach.action)
+    reach = earlier[reach.previous]
+  }
+
+  actions.reversed()
+}
