@@ -35,7 +35,7 @@ pub data App {
   trek: Expedition,
   // When she last transmitted, or 0 if she hasn't yet.
   saved_turn: Turn = 0,
-  // What came of the last key.
+  // What came of the last key. After a plan is followed, it may have two lines.
   message: Text = "",
   dialog: Dialog? = none,
   // This is none unless the forecast is open.
@@ -94,32 +94,43 @@ pub fn App.revise(edit self, revision: Revision) {
 }
 
 pub fn App.act(edit self, action: Action) {
-  @message.clear()
-  outcome = @trek.act(action) catch refusal { return @message.add(refusal.message) }
+  @perform(action) catch refusal {
+    @message = refusal.message
+    return
+  }
+
   @draft.clear()
-  is_low = @trek.charge <= low_charge
+}
+
+// Takes a turn, by hand or from the plan, and tells her what she needs to know.
+pub fn App.perform(edit self, action: Action) {
+  outcome = @trek.act(action)
+  @message.clear()
   if outcome == :rescued {
     @dialog = :rescued
-  } else if action == :drill and is_low and not @trek.sees(:sun) {
+  } else if action == :drill and @needs_sunlight() {
     @message = "Sample logged. Your suit is running low. Find sunlight!"
   } else if action == :drill {
     @message = "Sample logged. Find a view of Earth, and press t to bank it."
   } else if @trek.site_here() is some(site) and @trek.samples[site] == :in_ground {
-    advice = if is_low {
+    advice = if @trek.charge <= low_charge {
       "Your suit is running low, and drilling may leave it flat."
     } else {
       "Press d to drill."
     }
 
     @message = "This is site {site + 1}. {advice}"
-  } else if is_low and not @trek.sees(:sun) {
+  } else if @needs_sunlight() {
     @message = "Your suit is running low. Find sunlight!"
   } else if @trek.count(:logged) > 0 and @trek.sees(:earth) {
     @message = "Earth is in view. Press t to bank your samples and save."
   }
 }
 
-pub fn App.transmit(edit self, save_file: Path) {
+pub fn App.needs_sunlight(self) -> Bool { @trek.charge <= low_charge and not @trek.sees(:sun) }
+
+// Returns whether it got through.
+pub fn App.transmit(edit self, save_file: Path) -> Bool {
   sent = radio.transmit(edit @trek, save_file) catch e {
     @message = match e {
       expedition.Refusal(refusal) => "{refusal.message}"
@@ -127,10 +138,11 @@ pub fn App.transmit(edit self, save_file: Path) {
       io.Error(failure) => "Not sent: {failure.reason} ({save_file.display()})."
     }
 
-    return
+    return false
   }
 
   @saved_turn = @trek.turn
   @message = "Earth copies: {sent.with_noun("new sample", "new samples")} banked. Game saved."
   if @trek.is_complete() { @dialog = :complete }
+  true
 }

@@ -19,7 +19,7 @@ pub fn show(edit app: App, dialog: Dialog) {
 fn briefing(trek: Expedition) -> Text {
   """
     Drill all {trek.samples.size} sample sites, and radio the results home. The ice lies in
-    craters that the Sun never reaches.
+    craters that the Sun never reaches. This ground is seed {trek.world.seed}.
 
     SUNLIGHT charges your suit by {solar_gain}% a turn, and shadow drains {heater_cost}%. A step
     costs {step_cost}% more, and 1% for each {meters_climbed_per_percent} m climbed. Drilling costs {drilling_effort}%.
@@ -30,10 +30,12 @@ fn briefing(trek: Expedition) -> Text {
     The Sun circles once in 30 days, and a turn is {hours_per_turn} hours. The forecast
     shows ? where unmapped ground could shade you. Climb to map more.
 
-      arrows or hjkl  walk       d  drill         f  forecast
+      arrows or hjkl  walk       d  drill         f  forecast     p  plan
       space           rest       t  transmit      q  quit
 
-    This ground is seed {trek.world.seed}.
+    A PLAN takes the same keys. s adds a way to sunlight, r a way to radio
+    contact, and w a wait. Backspace undoes, c clears, and e switches the
+    map. Enter follows the plan, and p or Escape closes it.
     """
 }
 

@@ -49,3 +49,5 @@ fn Plan.drills_at(self, way: Projection, cell: Cell) -> Bool {
 pub fn Plan.remove_last(edit self) { _ = @entries.pop() }
 
 pub fn Plan.clear(edit self) { @entries.clear() }
+
+pub fn Plan.remove_first(edit self, count: Size) { @entries.remove_range(0, count) }

@@ -5,6 +5,7 @@ import ./app { App }
 import ./expedition { Expedition }
 import ./fixtures { plain_with_pit }
 import ./projection { Knowledge }
+import ./radio
 import ./sky { Body }
 import ./terrain { Cell }
 import ./view
@@ -59,6 +60,11 @@ test "a plan shows the range of her charge, and drafting it changes nothing in t
   expect press(edit state, "p").contains("Day 1, 00:00") and state.trek == landed(1).trek
   expect not press(edit state, "q").contains("Quit without saving?")
   expect lists(press(edit state, "p"), ["Plan: 14 turns"])
+
+  screen = press(edit state, "\r")
+  expect screen.contains("Day 2, 18:00") and screen.contains(" 88%")
+  expect screen.contains("Followed 14 of 14. That's the whole plan.")
+  expect state.draft.entries == [] and offset(state, state.trek.world.lander) == (14, 0)
 }
 
 test "a transmission out of sight of Earth, and a drilling with no sample, are refused" {
@@ -86,7 +92,10 @@ test "a flat plan takes no more, until its last entry is removed" {
   expect press(edit state, "l" + "j".repeat(10)).contains(" 92%")
   expect lists(press(edit state, "pjjjd" + " ".repeat(28)), ["Flat by turn 32", "Suit 0%"])
   expect press(edit state, " ").contains("already leaves your suit flat")
-  expect lists(press(edit state, backspace), ["Plan: 31 turns", "Suit 2%", "Safe"])
+  screen = press(edit state, "\r")
+  expect screen.contains("Followed 0 of 32. What's left would run your suit flat.")
+  expect screen.contains(" 92%") and state.trek.turn == 11
+  expect lists(press(edit state, "p{backspace}"), ["Plan: 31 turns", "Suit 2%", "Safe"])
   expect press(edit state, "s").contains("no way to certain sunlight")
   expect state.draft.entries.size == 31
 }
@@ -126,6 +135,11 @@ test "r finds the way from a crater to a view of Earth" {
   expect lists(press(edit state, "r"), ["Plan: 10 turns", "Suit 29%"])
   expect offset(state, site) == (-5, -1)
   expect press(edit state, "r").contains("already ends with a certain view of Earth")
+
+  screen = press(edit state, "t\r")
+  expect screen.contains("Day 3, 15:00") and screen.contains(" 29%")
+  expect screen.contains("Banked 1 of 8") and screen.contains("1 new sample banked")
+  expect radio.load("save") == state.trek and not state.has_unsaved_progress()
 }
 
 test "no key in the plan shows anything of unmapped ground" {
@@ -139,4 +153,86 @@ test "no key in the plan shows anything of unmapped ground" {
   for key in ("ptescrchdtwsw" + "ce" + "l".repeat(19) + "tsrc" + "k".repeat(19) + "trs").chars {
     expect press(edit state, "{key}") == press(edit other, "{key}")
   }
+}
+
+fn to_site_8(rests: Size) -> Text { "phhh" + "k".repeat(17) + "d" + " ".repeat(rests) }
+
+test "a plan that may run flat is followed, as long as the next entry can't" {
+  var state = landed(2)
+  drafted = press(edit state, to_site_8(10))
+  expect lists(drafted, ["Plan: 31 turns", "Suit 0 to 100%", "May run flat at turn 29"])
+  screen = press(edit state, "\r")
+  expect screen.contains("Day 4, 21:00") and screen.contains(" 27%")
+  expect screen.contains("Followed 31 of 31.") and state.trek.samples[7] == :logged
+  expect screen.contains("Your suit is running low. Find sunlight!")
+}
+
+test "she stops as soon as the ground that she maps shows that the plan is flat" {
+  var state = landed(2)
+  drafted = press(edit state, to_site_8(25))
+  expect lists(drafted, ["Plan: 46 turns", "Suit 0 to 100%", "May run flat at turn 29"])
+  screen = press(edit state, "\r")
+  expect screen.contains("Day 1, 09:00") and screen.contains(" 88%")
+  expect screen.contains("Followed 3 of 46. What's left would run your suit flat.")
+  expect lists(press(edit state, "p"), ["Plan: 43 turns", "Flat by turn 42"])
+}
+
+test "she stops before an entry that could leave her suit flat" {
+  var state = on_the_plain()
+  expect press(edit state, "l" + " ".repeat(40) + "p  k ").contains("May run flat at turn 3")
+  screen = press(edit state, "\r")
+  expect screen.contains("Followed 2 of 4. The next could run your suit flat.")
+  expect state.trek.charge == 12 and state.draft.entries == [:act(:walk(:north)), :act(:rest)]
+}
+
+test "she stops after a transmission that finds no signal" {
+  var state = landed(2)
+  drafted = press(edit state, "p" + "k".repeat(12))
+  expect drafted.lines()[5].ends_with("uncertain")
+  expect lists(press(edit state, "tj"), ["Plan: 13 turns", "Suit 66 to 94%"])
+  screen = press(edit state, "\r")
+  expect screen.contains("Day 2, 12:00") and screen.contains(" 92%")
+  expect screen.contains("Followed 13 of 14. The transmission failed.")
+  expect screen.contains("No signal") and Fs.files.is_empty()
+  expect state.draft.entries == [:act(:walk(:south))]
+}
+
+test "a save that fails stops her too, and she is told why" {
+  var state = on_the_plain()
+  Fs.free_bytes = 0
+  screen = press(edit state, "phdtl\r")
+  expect screen.contains("Followed 3 of 4. The transmission failed.")
+    and screen.contains("Not sent")
+  expect state.trek.count(:logged) == 1 and state.has_unsaved_progress()
+}
+
+test "a transmission at the end of a plan doesn't hide the warning of a low suit" {
+  var shaded = plain_with_pit()
+  for y in 14..terrain.rows { shaded.ground.set(Cell { x: 32, y }, 2000) }
+  var state = App { trek: Expedition.new(shaded) }
+  (rests, is_low) = each((34, false), (35, true))
+  screen = press(edit state, "p{" ".repeat(rests)}t\r")
+  expect screen.contains("Game saved") and screen.contains("running low") == is_low
+}
+
+test "she stops at the transmission that wins, and that Enter doesn't close the report" {
+  var state = on_the_plain()
+  expect press(edit state, "phdtlldhtkk\r").contains("Survey complete")
+  expect press(edit state, "\r").contains("Followed 8 of 10. Every sample is banked.")
+  expect state.draft.entries.size == 2 and state.trek.position == fixtures.lander
+}
+
+test "an empty plan goes nowhere, and Enter follows a plan only while it's open" {
+  var state = on_the_plain()
+  expect press(edit state, "p\r").contains("The plan is empty.") and state.plan_map is none
+  _ = press(edit state, "pkkp\r")
+  expect state.trek.turn == 0 and state.draft.entries.size == 2
+}
+
+test "the help gives the plan's keys, and closing it leaves the plan open and unwalked" {
+  var state = on_the_plain()
+  help = press(edit state, "pkk?")
+  expect help.contains("p  plan") and help.contains("Enter follows the plan")
+  expect help.contains("Drill all 2") and help.contains("Press Enter") and not help.contains("…")
+  expect lists(press(edit state, each("\r", escape)), ["Plan: 2 turns"]) and state.trek.turn == 0
 }

@@ -4,6 +4,7 @@ import extra/tui { Key }
 import ./app { App, Query }
 import ./dialogs
 import ./expedition { Expedition, keeps_gains }
+import ./following
 import ./forecast { Forecast }
 import ./map_view
 import ./palette
@@ -36,7 +37,7 @@ pub fn show(edit app: App, save_file: Path) {
     handle_forecast_keys(edit app)
   } else if app.plan_map is some(body) {
     show_plan(app.trek, app.draft, body, app.message)
-    handle_plan_keys(edit app, body)
+    handle_plan_keys(edit app, body, save_file)
   } else {
     show_trek(app.trek, outlooks, app.message)
     handle_trek_keys(edit app, save_file)
@@ -62,7 +63,11 @@ fn show_trek(trek: Expedition, outlooks: Forecast, message: Str) {
     height: :fixed(timeline.height),
     (edit frame) => timeline.draw(edit frame, outlooks, trek.position, trek.turn, none),
   )
-  ui.label(message)
+
+  // A second line takes the place of the keys, so that nothing else moves.
+  (first_line, second_line) = message.cut('\n')
+  ui.label(first_line)
+  if second_line is some(line) { return ui.label(line) }
   ui.label(
     "arrows walk  space rest  d drill  t transmit  p plan  f forecast  ? help  q quit",
     style: palette.muted,
@@ -73,7 +78,7 @@ fn handle_trek_keys(edit app: App, save_file: Path) {
   if pressed_heading() is some(heading) { app.act(:walk(heading)) }
   if ui.is_pressed(:char(' ')) { app.act(:rest) }
   if ui.is_pressed(:char('d')) { app.act(:drill) }
-  if ui.is_pressed(:char('t')) { app.transmit(save_file) }
+  if ui.is_pressed(:char('t')) { _ = app.transmit(save_file) }
   if ui.is_pressed(:char('f')) { app.open_forecast() }
   if ui.is_pressed(:char('p')) { app.open_plan() }
 }
@@ -92,10 +97,13 @@ fn show_plan(trek: Expedition, draft: Plan, body: Body, message: Str) {
     (edit frame) => timeline.draw(edit frame, known.outlooks, end.cell, end.turn, none),
   )
   ui.label(message)
-  ui.label("s Sun  r radio  w wait  Backspace undo  c clear  e map  p back", style: palette.muted)
+  ui.label(
+    "s Sun  r radio  w wait  Backspace undo  c clear  e map  Enter follow  p back",
+    style: palette.muted,
+  )
 }
 
-fn handle_plan_keys(edit app: App, body: Body) {
+fn handle_plan_keys(edit app: App, body: Body, save_file: Path) {
   if pressed_heading() is some(heading) { app.revise(:add(:act(:walk(heading)))) }
   if ui.is_pressed(:char(' ')) { app.revise(:add(:act(:rest))) }
   if ui.is_pressed(:char('d')) { app.revise(:add(:act(:drill))) }
@@ -107,6 +115,7 @@ fn handle_plan_keys(edit app: App, body: Body) {
   if ui.is_pressed(:char('w')) { app.revise(:recharge) }
   if ui.is_pressed(:char('e')) { app.plan_map = body.other() }
   if ui.is_pressed(:char('p')) or ui.is_pressed(:escape) { app.close_plan() }
+  if ui.is_pressed(:enter) { following.follow(edit app, save_file) }
 }
 
 fn show_forecast(trek: Expedition, outlooks: Forecast, query: Query) {

@@ -145,7 +145,7 @@ test "after a transmission that failed, nothing is shown as banked or saved" {
 
 test "she is told why a transmission failed, however long the file's name is" {
   var state = on_the_plain()
-  state.transmit("no-such-folder/of-saved-games/sunlight-and-earthlight/second-expedition.save")
+  _ = state.transmit("no-such-folder/of-saved-games/sunlight-and-earthlight/second-expedition.save")
   expect press(edit state, "").contains("no such file or folder")
 }
 
