@@ -38,6 +38,11 @@ pub fn Chart.fits(self, ground: Terrain) -> Bool {
   true
 }
 
+// Whether this has all the ground that the earlier chart has.
+pub spec fn Chart.extends(self, earlier: Chart) -> Bool {
+  every i, height in earlier.heights { height is none or @heights[i] == height }
+}
+
 pub fn Chart.survey(edit self, ground: Terrain, from: Cell) {
   claim never panics
 

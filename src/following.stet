@@ -1,5 +1,6 @@
 // Carries out a plan, for as long as that's safe.
 import ./app { App }
+import ./expedition { keeps_gains }
 import ./projection { Entry, Knowledge }
 
 // Why she stopped.
@@ -13,6 +14,10 @@ table Ending | message: Str {
 
 // Returns to the trek, and leaves in the plan the entries that she doesn't try.
 pub fn follow(edit app: App, save_file: Path) {
+  // It never ends in a rescue.
+  claim app.trek.rescues == old app.trek.rescues
+  claim keeps_gains(old app.trek, app.trek)
+
   app.close_plan()
   var draft = copy app.draft
   total = draft.entries.size
@@ -33,10 +38,50 @@ pub fn follow(edit app: App, save_file: Path) {
 
 // Returns how many entries she tried.
 fn carry_out(edit app: App, entries: [Entry], save_file: Path) -> (Size, Ending) {
+  claim app.trek.rescues == old app.trek.rescues and keeps_gains(old app.trek, app.trek)
+
+  // A plan that was shown as safe is never stopped for the suit's sake.
+  spec at_first = Knowledge.of(old app.trek)
+  claim if at_first.project(entries) returns planned and planned.verdict() returns :safe {
+    result.1 is not :flat | :risky
+  }
+
   for i, entry in entries {
-    if danger(Knowledge.of(app.trek), entries[i..]) is some(ending) { return (i, ending) }
+    invariant app.trek.rescues == old app.trek.rescues and keeps_gains(old app.trek, app.trek)
+    invariant if at_first.project(entries) returns planned {
+      point = planned.waypoints[i]
+      app.trek.position == point.cell
+        and app.trek.turn == point.turn
+        and app.trek.charge >= point.worst
+    }
+
+    known = Knowledge.of(app.trek)
+    way = known.project(entries[i..])
+    proof if at_first.project(entries) returns planned {
+      prove every j in 0..way.waypoints.size {
+        way.waypoints[j].is_as_good_as(planned.waypoints[i + j])
+      } by {
+        projection.only_improves(at_first, entries, planned.waypoints, i, known, way.waypoints, j)
+      }
+
+      prove if planned.verdict() returns :safe {
+        every j in 0..way.waypoints.size { way.waypoints[j].best >= way.waypoints[j].worst > 0 }
+      }
+    }
+
+    if way.verdict() is :flat(_) { return (i, :flat) }
+    if way.waypoints[1].worst == 0 { return (i, :risky) }
     match entry {
-      :act(action) => app.perform(action) catch _ { panic("a plan has no action that's refused") }
+      :act(action) => {
+        proof projection.brackets_turn(
+          known,
+          known.start,
+          action,
+          way.waypoints[1],
+          app.trek.world.ground,
+        )
+        app.perform(action) catch _ { panic("a plan has no action that's refused") }
+      }
       :transmit => {
         if not app.transmit(save_file) { return (i + 1, :not_sent) }
         if app.trek.is_complete() { return (i + 1, :won) }
@@ -45,13 +90,4 @@ fn carry_out(edit app: App, entries: [Entry], save_file: Path) -> (Size, Ending)
   }
 
   (entries.size, :finished)
-}
-
-// Why she mustn't start on what remains of a plan, if there's a reason.
-fn danger(known: Knowledge, remaining: [Entry]) -> Ending? {
-  require remaining.size > 0
-
-  way = known.project(remaining)
-  if way.verdict() is :flat(_) { return :flat }
-  if way.waypoints[1].worst == 0 { :risky } else { none }
 }

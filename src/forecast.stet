@@ -50,6 +50,18 @@ pub proof fn never_lies(map: Chart, ground: Terrain, cell: Cell, direction: Dire
   }
 }
 
+// Mapping more ground never takes back a forecast of clear.
+pub proof fn stays_clear(earlier: Chart, later: Chart, cell: Cell, direction: Direction) {
+  require later.extends(earlier)
+
+  claim if Forecast.new(earlier).outlook(cell, direction) == :clear {
+    Forecast.new(later).outlook(cell, direction) == :clear
+  }
+
+  never_lies(earlier, filled_in(later, 0), cell, direction)
+  never_lies(earlier, filled_in(later, max_height), cell, direction)
+}
+
 // A forecast is uncertain only if the chart really leaves it open: some ground that fits the chart
 // would shade the cell, and some wouldn't.
 pub proof fn doubts_for_a_reason(map: Chart, cell: Cell, direction: Direction) {

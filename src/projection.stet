@@ -208,6 +208,38 @@ pub proof fn brackets_turn(
   )
 }
 
+// Mapping more ground, or having more charge, never lowers the worst case of what's left of a plan.
+pub proof fn only_improves(
+  earlier: Knowledge,
+  entries: [Entry],
+  planned: [Waypoint],
+  done: Size,
+  later: Knowledge,
+  replanned: [Waypoint],
+  count: Size,
+) {
+  require done + count <= entries.size and later.chart.extends(earlier.chart)
+  require earlier.foresees(entries, planned) and later.foresees(entries[done..], replanned)
+  require later.start.is_as_good_as(planned[done])
+
+  claim replanned[count].is_as_good_as(planned[done + count])
+
+  if count > 0 {
+    only_improves(earlier, entries, planned, done, later, replanned, count - 1)
+    spec point = planned[done + count]
+    forecast.stays_clear(
+      earlier.chart,
+      later.chart,
+      point.cell,
+      Body.sun.direction(point.turn % sky.turns_per_month),
+    )
+  }
+}
+
+pub spec fn Waypoint.is_as_good_as(self, other: Waypoint) -> Bool {
+  @cell == other.cell and @turn == other.turn and @best >= @worst >= other.worst
+}
+
 // Two expeditions that differ only in unmapped ground give a plan just the same to go on.
 pub proof fn hides_the_ground(a: Expedition, b: Expedition) {
   require a.chart == b.chart and a.world.sites == b.world.sites and a.samples == b.samples
