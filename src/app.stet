@@ -78,6 +78,9 @@ pub fn App.close_plan(edit self) {
 
 // Changes the plan, or says why it can't be changed.
 pub fn App.revise(edit self, revision: Revision) {
+  // Drafting changes nothing in the game.
+  claim identical(self, App { ..old self, draft: @draft, message: @message })
+
   @message.clear()
   known = Knowledge.of(@trek)
   match revision {

@@ -97,7 +97,11 @@ pub spec fn Knowledge.foresees(self, entries: [Entry], waypoints: [Waypoint]) ->
     and every i in 0..entries.size { @after(waypoints[i], entries[i]) == waypoints[i + 1] }
 }
 
-pub fn Projection.end(self) -> Waypoint { @waypoints[@waypoints.size - 1] }
+pub fn Projection.end(self) -> Waypoint {
+  claim result == @waypoints.last()
+
+  @waypoints[@waypoints.size - 1]
+}
 
 pub fn Projection.turns(self) -> Int { @turns_to(@end()) }
 

@@ -84,6 +84,23 @@ fn handle_trek_keys(edit app: App, save_file: Path) {
 }
 
 fn show_plan(trek: Expedition, draft: Plan, body: Body, message: Str) {
+  // The map, the sidebar and the strips all tell of this plan.
+  claim before map_view.draw_plan(_, _, _, shown, mapped) {
+    shown == Knowledge.of(trek).project(draft.entries) and mapped == body
+  }
+
+  claim before sidebar.show_plan(source, shown, _) {
+    source == Knowledge.of(trek) and shown == source.project(draft.entries)
+  }
+
+  claim before timeline.draw(_, given, cell, now, marked) {
+    last_point = Knowledge.of(trek).project(draft.entries).end()
+    given == Forecast.new(trek.chart)
+      and cell == last_point.cell
+      and now == last_point.turn
+      and marked is none
+  }
+
   known = Knowledge.of(trek)
   way = known.project(draft.entries)
   end = way.end()
