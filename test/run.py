@@ -28,12 +28,12 @@ def words(output):
     return re.sub(rb"(\x1b\[[0-9;?]*[A-Za-z]| )+", b" ", output)
 
 
-def play(columns, rows, steps, quit_keys):
+def play(columns, rows, steps, quit_keys, file="moon.save"):
     """Types each group of keys and waits for the text beside it, and then quits."""
     terminal, other_end = pty.openpty()
     fcntl.ioctl(other_end, termios.TIOCSWINSZ, struct.pack("HHHH", rows, columns, 0, 0))
     game = subprocess.Popen(
-        [os.environ["PROGRAM"], "--seed", "1"],
+        [os.environ["PROGRAM"], "--seed", "1", file],
         stdin=other_end,
         stdout=other_end,
         stderr=other_end,
@@ -77,3 +77,23 @@ play(300, 100, [
     ("t", "0 new samples banked"),
     ("f" + ">" * 30, "+240 turns"),
 ], quit_keys="q")
+
+# A plan fetches the ice south of the lander, and a restart carries on from its transmission.
+play(80, 24, [
+    ("", "Press Enter"),
+    ("\rl" + "j" * 10 + "pjjjdr", "Plan: 10 turns"),
+    ("t\r", "1 new sample banked"),
+], quit_keys="q", file="plan.save")
+
+# The longest plans are all rests, or all transmissions.
+play(300, 100, [
+    ("", "Day 3, 15:00"),
+    ("p" + "t" * 241, "The plan is full"),
+    ("\r", "Followed 240 of 240"),
+], quit_keys="q", file="plan.save")
+
+play(80, 24, [
+    ("", "Press Enter"),
+    ("\rp" + " " * 241, "The plan is full"),
+    ("\r", "Followed 240 of 240"),
+], quit_keys="qy", file="rests.save")
