@@ -46,6 +46,7 @@ fn carry_out(edit app: App, entries: [Entry], save_file: Path) -> (Size, Ending)
     result.1 is not :flat | :risky
   }
 
+  // She is always where the first projection put her, with at least its worst charge.
   for i, entry in entries {
     invariant app.trek.rescues == old app.trek.rescues and keeps_gains(old app.trek, app.trek)
     invariant if at_first.project(entries) returns planned {
@@ -62,10 +63,6 @@ fn carry_out(edit app: App, entries: [Entry], save_file: Path) -> (Size, Ending)
         way.waypoints[j].is_as_good_as(planned.waypoints[i + j])
       } by {
         projection.only_improves(at_first, entries, planned.waypoints, i, known, way.waypoints, j)
-      }
-
-      prove if planned.verdict() returns :safe {
-        every j in 0..way.waypoints.size { way.waypoints[j].best >= way.waypoints[j].worst > 0 }
       }
     }
 

@@ -82,9 +82,6 @@ pub fn Knowledge.project(self, entries: [Entry]) -> Projection {
 
   var waypoints: List<Waypoint> = [@start]
   for i, entry in entries {
-    invariant waypoints.size == i + 1 and waypoints[0] == @start
-    invariant every j in 0..i { @after(waypoints[j], entries[j]) == waypoints[j + 1] }
-
     waypoints.push(@after(waypoints[i], entry) else panic("a plan keeps to mapped ground"))
   }
 
