@@ -1,11 +1,15 @@
 # Notes
 
 ## Open questions about the spec
-None.
+- Should a turn be taken back after a transmission? The ticket doesn't say. If the transmission banked
+  a sample, `u` is refused, since putting the samples back would break rule 5. If it banked none, `u`
+  works, but can't change the save: quit before transmitting again, and that turn is back, with its
+  cost. `q` warns of that. Refusing `u` after every save would be stricter, and simpler to explain.
 
 ## Rules that must always hold
 1. I'm in sunlight, or in radio contact, exactly when no ground blocks my line to the Sun, or to Earth.
 2. Only sunlight charges my suit, unless I'm rescued, and ice lies only where the Sun never reaches.
+   Taking a turn back only restores the charge that I had before it.
 3. A forecast never lies. If ground that I haven't mapped could shade a cell, it says "uncertain",
    unless mapped ground already shades it. That goes for the price of a step too.
 4. A transmission banks exactly the samples that I've logged, once each. One that fails banks nothing
@@ -18,6 +22,8 @@ None.
    worst and best cases, and a "Safe" plan is never stopped for the suit's sake.
 10. A plan, its shortcuts and its refusals give away nothing about ground that I haven't mapped.
 11. Following a plan never ends in a rescue.
+12. A turn that I've taken back has cost me no time and no charge.
+13. Taking a turn back and then taking it again leaves me just as taking it once did.
 
 ## Other rules that a player would notice
 - A cell is 1 km across, and no ground is higher than the lander's 2,000 m summit. A forecast assumes
@@ -37,7 +43,8 @@ None.
 - She maps all ground within 3 km, and ground within 18 km that's in sight from 400 m above her.
 - The live map shows the true light on mapped ground, even where a forecast would be uncertain.
 - The five ice sites and three rock sites are marked from the start. Banking them all wins.
-- Quitting loses everything since the last transmission. `q` asks first, and Ctrl-C doesn't.
+- Quitting loses everything since the last transmission. `q` asks first, and Ctrl-C doesn't. `q`
+  doesn't ask if all that she would lose is ground that she mapped on turns that she took back.
 - A transmission fails if the save can't be written, or if the file holds another expedition, isn't a
   save, or has a sample banked that this game lacks. It also fails after waiting 3 s for another
   game's transmission to end. A file of over 1 MB isn't read.
@@ -69,3 +76,13 @@ None.
   have told her. She is warned of a low suit in shadow even if that entry was a transmission.
 - A walk, a rest or a drilling by hand discards the plan. One that's refused doesn't, and nor does a
   transmission or a look at the forecast.
+
+### Taking a turn back
+- On the trek, `u` takes back her last walk, rest or drilling, whether by hand or from a plan. Her cell,
+  the clock, her charge and her samples go back, what she mapped stays, and any plan is discarded.
+- It goes back one turn only. A refused action, the forecast, the help, drafting, and a transmission
+  that fails or banks nothing aren't turns, so `u` still takes back the turn before them.
+- There's nothing to take back in a game that has just been opened, or after `u`, a rescue or a
+  transmission that banks a sample, until her next turn. `u` then says why, and keeps the plan.
+- `u` never changes the save. If that holds a turn that she took back, `q` asks first and says so, until
+  she transmits or takes that same turn again.
