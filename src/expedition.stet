@@ -41,6 +41,15 @@ pub spec fn keeps_gains(before: Expedition, after: Expedition) -> Bool {
 
 pub Expedition is Bytes { is_saved = true }
 
+// What taking a turn back restores. Her map isn't here, since she keeps that.
+pub type Standing {
+  pub readonly position: Cell,
+  pub readonly turn: Turn,
+  pub readonly charge: Charge,
+  pub readonly samples: List<Sample>,
+}
+  claim @charge > 0
+
 pub type Outcome = done | rescued
 
 pub table Refusal | message: Str {
@@ -48,6 +57,7 @@ pub table Refusal | message: Str {
   no_site         | "There's nothing to drill for here."
   already_drilled | "You already have this site's sample."
   no_contact      | "No signal: the ground hides Earth from here."
+  banked_since    | "You've banked a sample since your last turn, so it can't be taken back."
 }
 
 pub fn Expedition.new(take place: World) -> Expedition {
@@ -178,6 +188,25 @@ fn Expedition.rescue(edit self) {
   @charge = full_charge
   @turn += rescue_days * turns_per_day
   @rescues += 1
+}
+
+pub fn Expedition.standing(self) -> Standing {
+  Standing { position: @position, turn: @turn, charge: @charge, samples: @samples }
+}
+
+// Puts her back as she stood earlier in this expedition, unless that would unbank a sample.
+pub fn Expedition.go_back(edit self, earlier: Standing) {
+  require earlier.samples.size == @samples.size
+
+  for i, sample in @samples {
+    was_drilled = earlier.samples[i] == :in_ground and sample == :logged
+    if sample != earlier.samples[i] and not was_drilled { fail Refusal.banked_since }
+  }
+
+  @position = earlier.position
+  @turn = earlier.turn
+  @charge = earlier.charge
+  @samples = earlier.samples
 }
 
 // Banks the logged samples, and returns how many there were. It takes no time and no charge.

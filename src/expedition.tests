@@ -55,6 +55,26 @@ test "a rescue spoils the logged samples, and keeps the banked ones" {
   expect trek.samples == [:in_ground, :banked]
 }
 
+test "going back restores her cell, the clock, her charge and her samples, but not her map" {
+  var trek = after([:walk(:east)])
+  before = copy trek
+  _ = trek.act(each(Action.walk(:north), :rest, :drill))
+  mapped = copy trek.chart
+  trek.go_back(before.standing())
+  expect trek == Expedition { ..before, chart: mapped }
+}
+
+test "she can't go back past the banking of a sample, whenever it was drilled" {
+  (first, last) = each((Action.drill, Action.rest), (:rest, :drill))
+  var trek = after([:walk(:west), first])
+  earlier = trek.standing()
+  _ = trek.act(last)
+  expect trek.bank() == 1
+  sent = copy trek
+  expect trek.go_back(earlier) fails :banked_since
+  expect trek == sent
+}
+
 type Move = act(Action) | bank | wait_for_rescue
 
 test "what's banked matches a logbook kept by hand" (moves: List<Move>) {
