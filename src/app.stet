@@ -1,6 +1,6 @@
 // The state of the interface, and what the player can do to it.
 import io
-import ./expedition { Expedition }
+import ./expedition { Expedition, Standing }
 import ./movement { Action }
 import ./plan { Plan }
 import ./projection { Entry, Knowledge }
@@ -31,6 +31,9 @@ pub fn Query.switch_body(edit self) { @body = @body.other() }
 
 pub type Revision = add(Entry) | remove_last | clear | seek(Body) | recharge
 
+// If her last turn can be taken back, this has how she stood just before it.
+pub type LastTurn = not_yet | taken(Standing) | taken_back | rescued
+
 pub data App {
   trek: Expedition,
   // When she last transmitted, or 0 if she hasn't yet.
@@ -44,6 +47,7 @@ pub data App {
   draft: Plan = Plan.new(),
   // Whose forecast the plan's map shows. This is none unless the plan is open.
   plan_map: Body? = none,
+  last_turn: LastTurn = :not_yet,
 }
 
 pub fn App.begin(seed: u32) -> App {
@@ -107,7 +111,9 @@ pub fn App.act(edit self, action: Action) {
 
 // Takes a turn, by hand or from the plan, and tells her what she needs to know.
 pub fn App.perform(edit self, action: Action) {
+  before = @trek.standing()
   outcome = @trek.act(action)
+  @last_turn = if outcome == :rescued { :rescued } else { :taken(before) }
   @message.clear()
   if outcome == :rescued {
     @dialog = :rescued
@@ -127,6 +133,25 @@ pub fn App.perform(edit self, action: Action) {
     @message = "Your suit is running low. Find sunlight!"
   } else if @trek.count(:logged) > 0 and @trek.sees(:earth) {
     @message = "Earth is in view. Press t to bank your samples and save."
+  }
+}
+
+// Takes back her last turn, or says why it can't.
+pub fn App.take_back(edit self) {
+  match @last_turn {
+    :not_yet => @message = "There's nothing to take back."
+    :taken_back => @message = "There's nothing to take back, since u goes back one turn only."
+    :rescued => @message = "A rescue can't be taken back."
+    :taken(before) => {
+      @trek.go_back(before) catch refusal {
+        @message = refusal.message
+        return
+      }
+
+      @last_turn = :taken_back
+      @draft.clear()
+      @message = "Took back the last turn."
+    }
   }
 }
 

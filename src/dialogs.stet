@@ -30,8 +30,8 @@ fn briefing(trek: Expedition) -> Text {
     The Sun circles once in 30 days, and a turn is {hours_per_turn} hours. The forecast
     shows ? where unmapped ground could shade you. Climb to map more.
 
-      arrows or hjkl  walk       d  drill         f  forecast     p  plan
-      space           rest       t  transmit      q  quit
+      arrows or hjkl  walk    d  drill       f  forecast            p  plan
+      space           rest    t  transmit    u  take back a turn    q  quit
 
     A PLAN takes the same keys. s adds a way to sunlight, r a way to radio
     contact, and w a wait. Backspace undoes, c clears, and e switches the

@@ -78,6 +78,7 @@ fn handle_trek_keys(edit app: App, save_file: Path) {
   if pressed_heading() is some(heading) { app.act(:walk(heading)) }
   if ui.is_pressed(:char(' ')) { app.act(:rest) }
   if ui.is_pressed(:char('d')) { app.act(:drill) }
+  if ui.is_pressed(:char('u')) { app.take_back() }
   if ui.is_pressed(:char('t')) { _ = app.transmit(save_file) }
   if ui.is_pressed(:char('f')) { app.open_forecast() }
   if ui.is_pressed(:char('p')) { app.open_plan() }

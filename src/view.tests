@@ -167,7 +167,7 @@ test "the forecast switches from Earth back to the Sun" {
   expect press(edit state, "fee").contains("Sun forecast")
 }
 
-const every_key = "hjkl dtf,.<>e?qn\r\x1bpc\x7fsrw"
+const every_key = "hjkl dutf,.<>e?qn\r\x1bpc\x7fsrw"
 
 test "any keys can be pressed on a screen of any size" (choices: List<u8>, width: u8, height: u8) {
   var state = on_the_plain()
