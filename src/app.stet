@@ -36,8 +36,10 @@ pub type LastTurn = not_yet | taken(Standing) | taken_back | rescued
 
 pub data App {
   trek: Expedition,
-  // When she last transmitted, or 0 if she hasn't yet.
+  // The last turn that this game shares with its save, or 0 if she hasn't transmitted yet.
   saved_turn: Turn = 0,
+  // How the save has her, if it's a turn past that because she took the turn back.
+  save_ahead: Standing? = none,
   // What came of the last key. After a plan is followed, it may have two lines.
   message: Text = "",
   dialog: Dialog? = none,
@@ -63,7 +65,15 @@ pub fn App.resume(take saved: Expedition) -> App {
   }
 }
 
-pub fn App.has_unsaved_progress(self) -> Bool { @trek.turn != @saved_turn }
+pub fn App.has_unsaved_progress(self) -> Bool {
+  @trek.turn != @saved_turn or @save_ahead is not none
+}
+
+// She stands just as her save has her.
+fn App.note_saved(edit self) {
+  @saved_turn = @trek.turn
+  @save_ahead = none
+}
 
 pub fn App.open_forecast(edit self) {
   @message.clear()
@@ -114,6 +124,7 @@ pub fn App.perform(edit self, action: Action) {
   before = @trek.standing()
   outcome = @trek.act(action)
   @last_turn = if outcome == :rescued { :rescued } else { :taken(before) }
+  if @save_ahead == @trek.standing() { @note_saved() }
   @message.clear()
   if outcome == :rescued {
     @dialog = :rescued
@@ -143,9 +154,15 @@ pub fn App.take_back(edit self) {
     :taken_back => @message = "There's nothing to take back, since u goes back one turn only."
     :rescued => @message = "A rescue can't be taken back."
     :taken(before) => {
+      after = @trek.standing()
       @trek.go_back(before) catch refusal {
         @message = refusal.message
         return
+      }
+
+      if @saved_turn == after.turn {
+        @saved_turn = before.turn
+        @save_ahead = after
       }
 
       @last_turn = :taken_back
@@ -169,7 +186,7 @@ pub fn App.transmit(edit self, save_file: Path) -> Bool {
     return false
   }
 
-  @saved_turn = @trek.turn
+  @note_saved()
   @message = "Earth copies: {sent.with_noun("new sample", "new samples")} banked. Game saved."
   if @trek.is_complete() { @dialog = :complete }
   true

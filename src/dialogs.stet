@@ -70,6 +70,7 @@ fn confirm_quit(edit app: App) {
   samples = app.trek.count(:logged).with_noun("logged sample", "logged samples")
   ui.dialog("quit", "Quit without saving?", gap: 1, () => {
     ui.text("Only a transmission saves. You would lose {turns} and {samples}.")
+    if app.save_ahead is not none { ui.text("Your save still has a turn that you took back.") }
     ui.label("y quit  n keep playing", style: palette.muted)
     if ui.is_pressed(:char('y')) { ui.quit() }
     if ui.is_pressed(:char('n')) or ui.is_pressed(:escape) { app.dialog = none }

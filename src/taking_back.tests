@@ -145,6 +145,29 @@ test "a transmission that fails isn't a turn" {
   expect state.trek.turn == 1 and state.trek.count(:logged) == 0
 }
 
+test "a transmission that banks nothing isn't a turn, and the save is left as it is" {
+  var state = on_the_plain()
+  expect press(edit state, each("kkt", "pkkt\r", "hdtkt")).contains("0 new samples banked")
+  sent = copy state.trek
+  expect press(edit state, "u").contains(took_back) and state.trek.turn == sent.turn - 1
+  expect radio.load("save") == sent
+}
+
+test "quitting says so if the save still has a turn that she took back" {
+  (keys, turns) =
+    each(("ktu", 0), ("ktuj", 1), ("ktuju", 0), ("ktujk", 2), ("ktuktu", 0), ("ktuku", 0))
+  var state = on_the_plain()
+  screen = press(edit state, "{keys}q")
+  expect screen.contains("You would lose {turns} ")
+  expect screen.contains("Your save still has a turn that you took back.")
+}
+
+test "quitting doesn't ask once she stands as her save has her" {
+  var state = on_the_plain()
+  expect press(edit state, each("ktju", "ktuk", "ktupk\r", "ktut", "ktujt", "ktujuk") + "q")
+    == "quit"
+}
+
 test "a game that has just been resumed has nothing to take back" {
   var first = on_the_plain()
   _ = press(edit first, "kt")
