@@ -1,9 +1,11 @@
 // Taking a turn back as a player meets it: by keys, on a screen of 80 by 24.
+import random
 import system { FakeDisk, FakeLog }
 import extra/term_ui as ui
 import ./app { App }
 import ./expedition { Expedition }
 import ./fixtures { plain_with_pit }
+import ./movement { Action }
 import ./radio
 import ./view
 
@@ -180,4 +182,53 @@ test "the help gives the key, and fits" {
   help = press(edit state, "")
   expect help.contains("space           rest    t  transmit    u  take back a turn    q  quit")
   expect help.contains("Drill all 8") and help.contains("Press Enter") and not help.contains("…")
+}
+
+table action_for(key: Char) -> Action? {
+  'h'  => :walk(:west)
+  'l'  => :walk(:east)
+  ' '  => :rest
+  'd'  => :drill
+  else => none
+}
+
+// Plays the ticket's rules on whole copies of the game, so a turn that's taken back never happened.
+data Model { trek: Expedition, saved: Expedition, before_last_turn: Expedition? = none }
+
+fn Model.press(edit self, key: Char) {
+  if action_for(key) is some(action) {
+    before = copy @trek
+    outcome = @trek.act(action) catch _ { return }
+    @before_last_turn = if outcome == :done { before } else { none }
+  } else if key == 't' and @trek.sees(:earth) {
+    if @trek.bank() > 0 { @before_last_turn = none }
+    @saved = @trek
+  } else if key == 'u' and @before_last_turn.take() is some(before) {
+    @trek = before
+  }
+}
+
+test "whatever she presses, it's as if the turns that she took back had never been taken" {
+  set_time_limit(120s)
+  var rng = random.new(1), seen = Set<Text>()
+  for game in 0..30 {
+    // In some games she starts in the pit, close to a rescue.
+    start = fixtures.after(
+      if game % 3 == 0 { [Action.walk(:east)] + List.filled(44, Action.rest) } else { [] }
+    )
+    var state = App.resume(start), model = Model { trek: start, saved: start }
+    Fs.files.clear()
+    for _ in 0..30 {
+      key = Char("hl ddttuu"[rng.below(9)])
+      mapped = state.trek.chart.mapped_count()
+      _ = press(edit state, "{key}\r")
+      model.press(key)
+      expect state.trek.standing() == model.trek.standing()
+      expect state.trek.rescues == model.trek.rescues and state.trek.chart.mapped_count() >= mapped
+      expect state.has_unsaved_progress() == (model.trek.standing() != model.saved.standing())
+      if key == 'u' { seen.add(state.message) }
+    }
+  }
+
+  expect seen.size == 5  // She met every reason for a refusal, and success.
 }

@@ -97,3 +97,16 @@ play(80, 24, [
     ("\rp" + " " * 241, "The plan is full"),
     ("\r", "Followed 240 of 240"),
 ], quit_keys="qy", file="rests.save")
+
+# The last turn of the longest plan is taken back, and a restart finds only the turns that she kept.
+play(80, 24, [
+    ("", "Press Enter"),
+    ("\rp" + " " * 240 + "\r", "Day 31, 00:00"),
+    ("u", "Took back the last turn"),
+    ("ut", "Game saved"),
+], quit_keys="q", file="back.save")
+
+play(80, 24, [
+    ("", "Day 30, 21:00"),
+    ("u", "nothing to take back"),
+], quit_keys="q", file="back.save")
