@@ -5,3 +5,5 @@ limits src/main.stet
   may edit args, moon.save
   // A sample is banked only by a transmission, or in the proof that the game can be won.
   only src/radio, src/finishing may use src/expedition.Expedition.bank
+  // Only `u` turns the clock back.
+  only src/app may use src/expedition.Expedition.go_back

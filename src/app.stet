@@ -149,6 +149,13 @@ pub fn App.perform(edit self, action: Action) {
 
 // Takes back her last turn, or says why it can't.
 pub fn App.take_back(edit self) {
+  // It goes back one turn only, and not past a rescue. If it's refused, even the plan is kept.
+  claim if old @last_turn is :taken(before) and @last_turn == :taken_back {
+    @trek.standing() == before and @draft.entries.is_empty()
+  } else {
+    identical(self, App { ..old self, message: @message })
+  }
+
   match @last_turn {
     :not_yet => @message = "There's nothing to take back."
     :taken_back => @message = "There's nothing to take back, since u goes back one turn only."

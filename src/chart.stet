@@ -43,6 +43,13 @@ pub spec fn Chart.extends(self, earlier: Chart) -> Bool {
   every i, height in earlier.heights { height is none or @heights[i] == height }
 }
 
+// Whether this has all the ground that she can map from there.
+pub spec fn Chart.covers(self, ground: Terrain, from: Cell) -> Bool {
+  every i in 0..cell_count {
+    @heights[i] is not none or not is_in_range(ground, from, cells[i])
+  }
+}
+
 pub fn Chart.survey(edit self, ground: Terrain, from: Cell) {
   claim never panics
 
@@ -50,6 +57,10 @@ pub fn Chart.survey(edit self, ground: Terrain, from: Cell) {
   claim every i in 0..cell_count {
     @heights[i] == (old @heights)[i] or @heights[i] == ground.heights[i]
   }
+
+  // What she maps depends only on where she stands, so a second survey from there adds nothing.
+  claim @covers(ground, from)
+  claim if (old self).covers(ground, from) { self == old self }
 
   for i in 0..cell_count {
     if @heights[i] is none and is_in_range(ground, from, cells[i]) {

@@ -121,6 +121,12 @@ pub fn Expedition.act(edit self, action: Action) -> Outcome {
       and @rescues == old @rescues
   }
 
+  // She maps what she can from there, which is nothing more if she has been there before.
+  claim if succeeds and result == :done {
+    @chart.covers(@world.ground, @position)
+      and (@chart == old @chart or not (old @chart).covers(@world.ground, @position))
+  }
+
   // Drilling logs the sample at her feet, and no other.
   claim if succeeds and result == :done and action == :drill {
     (old self).site_here() is some(site) and @samples == (old @samples).with_item_at(site, :logged)
@@ -197,6 +203,15 @@ pub fn Expedition.standing(self) -> Standing {
 // Puts her back as she stood earlier in this expedition, unless that would unbank a sample.
 pub fn Expedition.go_back(edit self, earlier: Standing) {
   require earlier.samples.size == @samples.size
+  claim if fails { identical(self, old self) }
+  claim if succeeds {
+    @standing() == earlier and @chart == old @chart and @rescues == old @rescues
+  }
+
+  // All that it can do to a sample is to put a logged one back in the ground.
+  claim every i, sample in old @samples {
+    @samples[i] == sample or (sample == :logged and @samples[i] == :in_ground)
+  }
 
   for i, sample in @samples {
     was_drilled = earlier.samples[i] == :in_ground and sample == :logged
