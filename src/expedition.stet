@@ -203,6 +203,12 @@ pub fn Expedition.standing(self) -> Standing {
 // Puts her back as she stood earlier in this expedition, unless that would unbank a sample.
 pub fn Expedition.go_back(edit self, earlier: Standing) {
   require earlier.samples.size == @samples.size
+
+  // It's refused only if something other than drilling has happened to a sample.
+  claim succeeds == every i, sample in old @samples {
+    sample == earlier.samples[i] or (earlier.samples[i] == :in_ground and sample == :logged)
+  }
+
   claim if fails { identical(self, old self) }
   claim if succeeds {
     @standing() == earlier and @chart == old @chart and @rescues == old @rescues
