@@ -28,3 +28,30 @@ NOTES.md or README.md allows each of these, but each could hurt a player. The wo
    since the turn, even if that turn was only a step. The ticket doesn't list that exception.
 6. **Damage to a first-release save can go unnoticed.** Change the last byte of
    src/golden/first_release.bin from 0x3e to 0x3c, and it resumes with 60% and not 62%.
+
+## 2027-01-08, at f94e21c: no bug found
+I looked where the review above didn't, on the built program in a real terminal unless it says otherwise:
+- On seeds 3, 58 and 90210, about 450 forecasts and 1,350 uses of `s`, `r` and `w`, from a new map to one
+  that's 98% known. The forecast's map, the strips, the day numbers, "Step", and each shortcut's length,
+  worst case and refusal matched a separate model. Some forecasts were a month ahead, and some plans nearly full.
+- Saves written by a build of the first release, on five seeds, which all resumed and saved again. In a
+  scratch program, on 120,000 more seeds, inspection never rejected the ground that passed the old test
+  of shade, so it moved no seed's world.
+- Ctrl-Z, Ctrl-C, Ctrl-S, four signals, a closed terminal, a paste, modified and split arrow keys, keys
+  typed into boxes, resizing in each view, `NO_COLOR`, and piped input and output.
+- Bad arguments. A save that's a folder, a device, a pipe, a dangling or looping link or a hard link, has a
+  255-byte name, or whose folder is renamed in play. A write that was cut short kept the earlier save.
+
+### More gaps for the owner to decide
+The notes allow each of these too. They're numbered on from the six above, which are still open.
+
+7. **A "Safe" plan can make a rescue certain.** On seed 1, type `l`, `j` 10 times, `pjjjd` and 20 rests.
+   The plan is "Safe", in green, and ends on Day 5, 09:00, with 16%. From there every way over the true
+   ground runs flat before Earth is in view, so the sample is lost. "Safe" covers only the plan's own
+   turns, and neither the help nor README.md tells a player so. Pressing `s` first would have shown no way out.
+8. **She's told "Press d to drill" when that makes a rescue certain.** On seed 1, type `l`, `j` 13 times
+   and 24 rests. At 32% there's no warning, and `d` leaves 8% with no way out. `u` cures it only if it
+   comes before her next turn, and the message says "Find sunlight!" instead.
+9. **Light can pass through the ground in the middle of four cells.** In my model of seed 1, with that
+   ground filled in smoothly, 115 of 16,393 lines that count as clear pass under it, by up to 31 m.
+   Rounding the angles changes about 4 answers in 10,000. The forecast uses the same lines, so it stays true.
