@@ -1,40 +1,16 @@
 // Taking a turn back as a player meets it: by keys, on a screen of 80 by 24.
 import random
 import system { FakeDisk, FakeLog }
-import extra/term_ui as ui
 import ./app { App }
 import ./expedition { Expedition }
-import ./fixtures { plain_with_pit }
+import ./fixtures
 import ./movement { Action }
+import ./player { landed, on_the_plain, press, shows }
 import ./radio
-import ./view
 
 with Fs, Disk, FileInfo, FileControl = FakeDisk.new(), Log = FakeLog.new()
 
 const took_back = "Took back the last turn."
-
-// Types the keys, and returns the text on the screen, or "quit" if the game has ended.
-fn press(edit state: App, keys: Str) -> Text {
-  var session = ui.Session.new((80, 24))
-  session.send_keys(keys, uses_alt: false)
-  frame = session.render((edit provider) => with ui.View = edit provider {
-    view.show(edit state, "save")
-  })
-
-  if session.has_quit() { "quit" } else { frame.text() }
-}
-
-fn landed() -> App {
-  var state = App.begin(1)
-  _ = press(edit state, "\r")
-  state
-}
-
-fn on_the_plain() -> App { App { trek: Expedition.new(plain_with_pit()) } }
-
-fn shows(screen: Str, time: Str, charge: Int) -> Bool {
-  screen.lines()[0].contains(time) and screen.lines()[1].ends_with(" {charge}%")
-}
 
 fn is_west_of_lander(state: App, steps: Int) -> Bool {
   lander = state.trek.world.lander
