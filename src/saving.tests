@@ -1,8 +1,9 @@
 // What a player is told when the save file changes behind her game's back.
 import io
+import random
 import system { FakeDisk, FakeLog }
 import ./app { App }
-import ./player { landed, press, shows }
+import ./player { landed, on_the_plain, press, shows }
 import ./radio
 
 with Fs, Disk, FileInfo, FileControl = FakeDisk.new(), Log = FakeLog.new()
@@ -50,4 +51,74 @@ test "a new game that has never saved quits without asking, whatever the file ho
   var state = landed()
   if each(false, true) { io.save("save", "junk") }
   expect press(edit state, "q") == "quit"
+}
+
+// The file's bytes, or none if it's missing or can't be read.
+fn contents() -> List<u8>? {
+  io.read("save") catch _ { none }
+}
+
+// A game, and the bytes that it last saved or resumed from.
+data Window { state: App, own: List<u8>? = none }
+
+// Carries on from the file if that's a save, and otherwise begins a new game.
+fn Window.open() -> Window {
+  saved = (radio.load("save") catch _ { none }) else return Window { state: on_the_plain() }
+  Window { state: App.resume(saved), own: contents() }
+}
+
+fn Window.press(edit self, keys: Str) {
+  if press(edit @state, keys).contains("Game saved") and keys.contains("t") { @own = contents() }
+  _ = press(edit @state, "\r")  // This closes any report.
+}
+
+// Does something to the file that no game would. It may put back any earlier version.
+fn meddle(edit rng: random.Rng, versions: [List<u8>]) {
+  Fs.denied.clear()
+  match rng.below(8) {
+    0 | 1 => io.remove("save")
+    2 => io.save("save", "junk"[..rng.below(5)])
+    3 => Fs.denied.push("save")
+    else => if rng.choice(versions) is some(version) { io.save("save", version) }
+  }
+}
+
+// Two games share the file. `check` is called after each key, restart or piece of meddling.
+fn play_at_random(check: fn(Window)) {
+  var rng = random.new(1)
+  for _ in 0..12 {
+    Fs.denied.clear()
+    Fs.files.clear()
+    var windows = [Window.open(), Window.open()], versions = List<List<u8>>()
+    for _ in 0..30 {
+      edit window = windows[rng.below(2)]
+      keys = ["t", "t", "t", "pt\r", "k", "j", "u", "hdl", "ldh"]
+      match rng.below(10) {
+        0 => window = Window.open()
+        1 | 2 => meddle(edit rng, versions)
+        else => window.press(keys[rng.below(keys.size)])
+      }
+
+      if contents() is some(version) { versions.push_unique(version) }
+      for either in windows { check(either) }
+    }
+  }
+}
+
+test "whatever happens to the file, q says so exactly when it no longer holds her save" {
+  set_time_limit(120s)
+  var seen = Set<(Bool, Bool)>()
+  play_at_random(window => {
+    var state = copy window.state
+    (is_gone, is_ahead) =
+      (window.own is not none and contents() != window.own, state.has_unsaved_progress())
+    seen.add((is_gone, is_ahead))
+
+    // She quits from the trek, the forecast, the plan or the help.
+    box = press(edit state, ["q", "fq", "pq", "?q"][(state.trek.turn + seen.size) % 4])
+    expect box.contains(gone) == is_gone and (box == "quit") == not (is_gone or is_ahead)
+    expect not box.contains("lose 0 turns and 0") and not box.contains("…")
+  })
+
+  expect seen.size == 4
 }
