@@ -1,10 +1,7 @@
 # Notes
 
 ## Open questions about the spec
-- Should a turn be taken back after a transmission? The ticket doesn't say. If the transmission banked
-  a sample, `u` is refused, since putting the samples back would break rule 5. If it banked none, `u`
-  works, but can't change the save: quit before transmitting again, and that turn is back, with its
-  cost. `q` warns of that. Refusing `u` after every save would be stricter, and simpler to explain.
+None.
 
 ## Rules that must always hold
 1. I'm in sunlight, or in radio contact, exactly when no ground blocks my line to the Sun, or to Earth.
@@ -24,6 +21,7 @@
 11. Following a plan never ends in a rescue.
 12. A turn that I've taken back has cost me no time and no charge.
 13. Taking a turn back and then taking it again leaves me just as taking it once did.
+14. I'm warned before `q` quits when my save has gone.
 
 ## Other rules that a player would notice
 - A cell is 1 km across, and no ground is higher than the lander's 2,000 m summit. A forecast assumes
@@ -45,6 +43,11 @@
 - The five ice sites and three rock sites are marked from the start. Banking them all wins.
 - Quitting loses everything since the last transmission. `q` asks first, and Ctrl-C doesn't. `q`
   doesn't ask if all that she would lose is ground that she mapped on turns that she took back.
+- `q` also asks, and says why, if the file can't be read or no longer holds what this game last saved or
+  resumed from. If that happens while the box is open, `y` says so, and a second `y` quits. A game that
+  has never saved doesn't look at the file.
+- The box counts the turns and logged samples since her last transmission, even if that save has gone.
+  It leaves that sentence out if both are 0.
 - A transmission fails if the save can't be written, or if the file holds another expedition, isn't a
   save, or has a sample banked that this game lacks. It also fails after waiting 3 s for another
   game's transmission to end. A file of over 1 MB isn't read.
@@ -85,4 +88,4 @@
 - There's nothing to take back in a game that has just been opened, or after `u`, a rescue or a
   transmission that banks a sample, until her next turn. `u` then says why, and keeps the plan.
 - `u` never changes the save. If that holds a turn that she took back, `q` asks first and says so, until
-  she transmits or takes that same turn again.
+  she transmits or takes that same turn again. If the save has gone, `q` says that instead.

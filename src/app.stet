@@ -11,7 +11,7 @@ import ./suit { low_charge }
 import ./terrain { Cell, Heading }
 import ./world
 
-pub type Dialog = briefing | rescued | complete | quitting
+pub type Dialog = briefing | rescued | complete | quitting(is_save_gone: Bool)
 
 // The sky repeats, so a month's forecast covers all that will ever happen.
 pub type Lead = Int where 1 <= it <= turns_per_month
@@ -36,6 +36,8 @@ pub type LastTurn = not_yet | taken(Standing) | taken_back | rescued
 
 pub data App {
   trek: Expedition,
+  // What this game last saved or resumed from. The file may have changed since.
+  last_save: Expedition? = none,
   // The last turn that this game shares with its save, or 0 if she hasn't transmitted yet.
   saved_turn: Turn = 0,
   // How the save has her, if it's a turn past that because she took the turn back.
@@ -58,6 +60,7 @@ pub fn App.begin(seed: u32) -> App {
 
 pub fn App.resume(take saved: Expedition) -> App {
   App {
+    last_save: saved,
     saved_turn: saved.turn,
     message: "Resumed from your last transmission.",
     dialog: if saved.is_complete() { :complete } else { none },
@@ -67,6 +70,10 @@ pub fn App.resume(take saved: Expedition) -> App {
 
 pub fn App.has_unsaved_progress(self) -> Bool {
   @trek.turn != @saved_turn or @save_ahead is not none
+}
+
+pub fn App.is_save_gone(self, save_file: Path) -> Bool {
+  @last_save is some(saved) and not radio.holds(save_file, saved)
 }
 
 // She stands just as her save has her.
@@ -193,6 +200,7 @@ pub fn App.transmit(edit self, save_file: Path) -> Bool {
     return false
   }
 
+  @last_save = @trek
   @note_saved()
   @message = "Earth copies: {sent.with_noun("new sample", "new samples")} banked. Game saved."
   if @trek.is_complete() { @dialog = :complete }

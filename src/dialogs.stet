@@ -7,12 +7,13 @@ import ./sky { hours_per_turn, turns_per_day }
 import ./suit { drilling_effort, heater_cost, meters_climbed_per_percent, solar_gain, step_cost }
 import ./terrain
 
-pub fn show(edit app: App, dialog: Dialog) {
+pub fn show(edit app: App, dialog: Dialog, save_file: Path) {
   match dialog {
-    :briefing => notice(edit app, "Sunlight and Earthlight", briefing(app.trek), width: 76)
-    :rescued => notice(edit app, "Blackout", rescue_report())
-    :complete => notice(edit app, "Survey complete", final_report(app.trek))
-    :quitting => confirm_quit(edit app)
+    :briefing =>
+      notice(edit app, save_file, "Sunlight and Earthlight", briefing(app.trek), width: 76)
+    :rescued => notice(edit app, save_file, "Blackout", rescue_report())
+    :complete => notice(edit app, save_file, "Survey complete", final_report(app.trek))
+    :quitting(is_save_gone) => confirm_quit(edit app, save_file, is_save_gone)
   }
 }
 
@@ -52,27 +53,54 @@ fn final_report(trek: Expedition) -> Text {
     + "of the ground. Earth sends its thanks.\n\nFor new ground, start again with a new save file."
 }
 
-fn notice(edit app: App, title: Str, text: Str, width: Size = 50) {
+fn notice(edit app: App, save_file: Path, title: Str, text: Str, width: Size = 50) {
   ui.dialog(title, title, width: :fixed(width), gap: 1, () => {
     ui.text(text)
     ui.label("Press Enter", style: palette.muted)
     if ui.is_pressed(:enter) or ui.is_pressed(:escape) { app.dialog = none }
-    if ui.is_pressed(:char('q')) { quit_or_ask(edit app) }
+    if ui.is_pressed(:char('q')) { quit_or_ask(edit app, save_file) }
   })
 }
 
-pub fn quit_or_ask(edit app: App) {
-  if app.has_unsaved_progress() { app.dialog = :quitting } else { ui.quit() }
+pub fn quit_or_ask(edit app: App, save_file: Path) {
+  is_save_gone = app.is_save_gone(save_file)
+  if is_save_gone or app.has_unsaved_progress() {
+    app.dialog = :quitting(is_save_gone)
+  } else {
+    ui.quit()
+  }
 }
 
-fn confirm_quit(edit app: App) {
-  turns = (app.trek.turn - app.saved_turn).with_noun("turn", "turns")
-  samples = app.trek.count(:logged).with_noun("logged sample", "logged samples")
+fn confirm_quit(edit app: App, save_file: Path, is_save_gone: Bool) {
   ui.dialog("quit", "Quit without saving?", gap: 1, () => {
-    ui.text("Only a transmission saves. You would lose {turns} and {samples}.")
-    if app.save_ahead is not none { ui.text("Your save still has a turn that you took back.") }
+    ui.text(loss_report(app))
+    if is_save_gone {
+      ui.text("The file no longer holds your save.")
+    } else if app.save_ahead is not none {
+      ui.text("Your save still has a turn that you took back.")
+    }
+
     ui.label("y quit  n keep playing", style: palette.muted)
-    if ui.is_pressed(:char('y')) { ui.quit() }
+    if ui.is_pressed(:char('y')) {
+      // The save may have gone while the box was open.
+      if is_save_gone or not app.is_save_gone(save_file) {
+        ui.quit()
+      } else {
+        app.dialog = :quitting(true)
+      }
+    }
+
     if ui.is_pressed(:char('n')) or ui.is_pressed(:escape) { app.dialog = none }
   })
+}
+
+fn loss_report(app: App) -> Text {
+  (turns, samples) = (app.trek.turn - app.saved_turn, app.trek.count(:logged))
+  var report = "Only a transmission saves."
+  if turns != 0 or samples != 0 {
+    report.add(" You would lose {turns.with_noun("turn", "turns")} and ")
+    report.add("{samples.with_noun("logged sample", "logged samples")}.")
+  }
+
+  report
 }

@@ -41,6 +41,15 @@ pub fn load(path: Path) -> Expedition? {
   trek
 }
 
+// Whether the file can be read, and has just this game in it.
+pub fn holds(path: Path, trek: Expedition) -> Bool {
+  claim result
+    == any io.read(from, _) returned held { from == path and save_format.decode(held) == trek }
+
+  contents = io.read(path, max_file_size) catch _ { return false }
+  save_format.decode(contents) == trek
+}
+
 // Banks the logged samples and saves the game. Returns how many were banked.
 pub fn transmit(edit trek: Expedition, path: Path) -> Size {
   claim if fails { identical(trek, old trek) }

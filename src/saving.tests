@@ -8,6 +8,8 @@ import ./radio
 
 with Fs, Disk, FileInfo, FileControl = FakeDisk.new(), Log = FakeLog.new()
 
+const first_release: [u8] = embed "golden/first_release.bin"
+
 const asks = "Quit without saving?"
 const gone = "The file no longer holds your save."
 
@@ -31,7 +33,7 @@ test "q asks if the save has been deleted, and t writes it again at once" {
   var state = banked()
   io.remove("save")
   box = press(edit state, "q")
-  expect box.contains(asks) and box.contains(gone) and not box.contains("0 turns")
+  expect box.contains(asks) and box.contains(gone) and not box.contains("lose 0")
   expect press(edit state, "nt").contains("Game saved") and press(edit state, "q") == "quit"
   expect restart_gives("Day 3, 15:00", 29)
 }
@@ -50,6 +52,30 @@ test "q asks if the save has been overwritten with something that t won't replac
 test "a new game that has never saved quits without asking, whatever the file holds" {
   var state = landed()
   if each(false, true) { io.save("save", "junk") }
+  expect press(edit state, "q") == "quit"
+}
+
+test "if the save goes while q is asking, y says so before it quits" {
+  var state = on_the_plain()
+  expect press(edit state, "tkq").contains("You would lose 1 ")
+  io.remove("save")
+  box = press(edit state, "y")
+  expect box.contains(gone) and box.contains("You would lose 1 ")
+  expect press(edit state, "y") == "quit"
+}
+
+test "a save that has gone isn't said to have a turn that she took back" {
+  var state = on_the_plain()
+  _ = press(edit state, "ktu")
+  io.remove("save")
+  box = press(edit state, "q")
+  expect box.contains(gone) and not box.contains("Your save still has")
+}
+
+test "a save from the first release is still hers, with or without its checksum" {
+  io.save("save", first_release)
+  var state = restarted(), other = restarted()
+  if each(false, true) { expect press(edit other, "t").contains("Game saved") }
   expect press(edit state, "q") == "quit"
 }
 
@@ -117,7 +143,8 @@ test "whatever happens to the file, q says so exactly when it no longer holds he
     // She quits from the trek, the forecast, the plan or the help.
     box = press(edit state, ["q", "fq", "pq", "?q"][(state.trek.turn + seen.size) % 4])
     expect box.contains(gone) == is_gone and (box == "quit") == not (is_gone or is_ahead)
-    expect not box.contains("lose 0 turns and 0") and not box.contains("…")
+    has_loss = state.trek.turn != state.saved_turn or state.trek.count(:logged) > 0
+    expect box.contains("You would lose") == has_loss and not box.contains("…")
   })
 
   expect seen.size == 4

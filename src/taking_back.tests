@@ -136,7 +136,12 @@ test "quitting says so if the save still has a turn that she took back" {
     each(("ktu", 0), ("ktuj", 1), ("ktuju", 0), ("ktujk", 2), ("ktuktu", 0), ("ktuku", 0))
   var state = on_the_plain()
   screen = press(edit state, "{keys}q")
-  expect screen.contains("You would lose {turns} ")
+  expect if turns == 0 {
+    not screen.contains("You would lose")
+  } else {
+    screen.contains("You would lose {turns} ")
+  }
+
   expect screen.contains("Your save still has a turn that you took back.")
 }
 

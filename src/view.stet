@@ -44,8 +44,8 @@ pub fn show(edit app: App, save_file: Path) {
   }
 
   if ui.is_pressed(:char('?')) { app.dialog = :briefing }
-  if ui.is_pressed(:char('q')) { dialogs.quit_or_ask(edit app) }
-  if app.dialog is some(dialog) { dialogs.show(edit app, dialog) }
+  if ui.is_pressed(:char('q')) { dialogs.quit_or_ask(edit app, save_file) }
+  if app.dialog is some(dialog) { dialogs.show(edit app, dialog, save_file) }
 }
 
 fn show_trek(trek: Expedition, outlooks: Forecast, message: Str) {
