@@ -12,6 +12,7 @@ const first_release: [u8] = embed "golden/first_release.bin"
 
 const asks = "Quit without saving?"
 const gone = "The file no longer holds your save."
+const different = "Not sent: the file holds a different save. Press t again to replace it."
 
 // A game on seed 1 that has just banked one sample.
 fn banked() -> App {
@@ -77,6 +78,49 @@ test "a save from the first release is still hers, with or without its checksum"
   var state = restarted(), other = restarted()
   if each(false, true) { expect press(edit other, "t").contains("Game saved") }
   expect press(edit state, "q") == "quit"
+}
+
+// Both games banked the sample. The first then saved a day later, and the second has been refused.
+fn with_a_forgotten_window() -> (App, App) {
+  var first = banked(), second = banked()
+  screen = press(edit first, " ".repeat(8) + "t")
+  expect screen.contains("Game saved") and shows(screen, "Day 4, 15:00", 69)
+  expect press(edit second, "t").contains(different)
+  (first, second)
+}
+
+test "a forgotten window doesn't replace a later save" {
+  var (first, second) = with_a_forgotten_window()
+  expect press(edit second, "q").contains(gone) and press(edit first, "q") == "quit"
+  expect restart_gives("Day 4, 15:00", 69)
+}
+
+test "she is warned again if the file has changed again, and her next t replaces it" {
+  var (first, second) = with_a_forgotten_window()
+  expect press(edit first, " t").contains("Game saved")
+  expect press(edit second, "t").contains(different)
+  expect press(edit second, "t").contains("Game saved")
+  expect press(edit first, "q").contains(gone) and press(edit second, "q") == "quit"
+  expect restart_gives("Day 3, 15:00", 29)
+}
+
+test "repeating t never replaces a sample that this game lacks" {
+  var other = landed()
+  _ = banked()
+  for _ in 0..3 {
+    expect press(edit other, "t").contains("samples that this game lacks")
+  }
+
+  expect restart_gives("Day 3, 15:00", 29)
+}
+
+test "a different save stops a plan and banks nothing, until she follows its next transmission" {
+  var state = on_the_plain(), other = on_the_plain()
+  _ = press(edit other, "kt")
+  screen = press(edit state, "phdttl\r")
+  expect screen.contains("Followed 3 of 5. The transmission failed.") and screen.contains(different)
+  expect state.trek.count(:logged) == 1 and radio.load("save") == other.trek
+  expect press(edit state, "p\r").contains("Followed 2 of 2") and state.trek.count(:banked) == 1
 }
 
 // The file's bytes, or none if it's missing or can't be read.
