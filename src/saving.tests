@@ -5,6 +5,7 @@ import system { FakeDisk, FakeLog }
 import ./app { App }
 import ./player { landed, on_the_plain, press, shows }
 import ./radio
+import ./save_format
 
 with Fs, Disk, FileInfo, FileControl = FakeDisk.new(), Log = FakeLog.new()
 
@@ -128,8 +129,8 @@ fn contents() -> List<u8>? {
   io.read("save") catch _ { none }
 }
 
-// A game, and the bytes that it last saved or resumed from.
-data Window { state: App, own: List<u8>? = none }
+// A game, the bytes that it last saved or resumed from, and those that she has been warned of.
+data Window { state: App, own: List<u8>? = none, warned_of: List<u8>? = none }
 
 // Carries on from the file if that's a save, and otherwise begins a new game.
 fn Window.open() -> Window {
@@ -138,7 +139,13 @@ fn Window.open() -> Window {
 }
 
 fn Window.press(edit self, keys: Str) {
-  if press(edit @state, keys).contains("Game saved") and keys.contains("t") { @own = contents() }
+  screen = press(edit @state, keys)
+  if keys.contains("t") and screen.contains("Game saved") {
+    (@own, @warned_of) = (contents(), none)
+  } else if keys.contains("t") and screen.contains("Not sent: the file") {
+    @warned_of = if screen.contains(different) { contents() } else { none }
+  }
+
   _ = press(edit @state, "\r")  // This closes any report.
 }
 
@@ -192,4 +199,56 @@ test "whatever happens to the file, q says so exactly when it no longer holds he
   })
 
   expect seen.size == 4
+}
+
+// What the ticket says that t should do, and why.
+table Answer  | words: Str {
+  no_signal   | "No signal"
+  missing     | "Game saved"
+  denied      | "Not sent: permission denied"
+  junk        | "isn't a saved expedition"
+  more_banked | "samples that this game lacks"
+  own         | "Game saved"
+  same        | "Game saved"
+  warned      | "Game saved"
+  different   | "Not sent: the file holds a different save."
+}
+
+fn Window.answer(self) -> Answer {
+  var next = copy @state.trek
+  _ = next.bank() catch _ { return :no_signal }
+  if not Fs.files.has("save") { return :missing }
+  held = contents() else return :denied
+  saved = save_format.decode(held) else return :junk
+  for i, sample in saved.samples {
+    if sample == :banked and next.samples[i] != :banked { return :more_banked }
+  }
+
+  if held == @own { return :own }
+  if held == save_format.encode(next) { return :same }
+  if held == @warned_of { :warned } else { :different }
+}
+
+test "whatever happens to the file, t replaces a different save only after warning of it" {
+  set_time_limit(120s)
+  var seen = Set<Answer>()
+  play_at_random(window => {
+    // Nothing can be written to a name that's denied, whether or not there's a file.
+    if not Fs.denied.is_empty() and not Fs.files.has("save") { return }
+
+    var state = copy window.state
+    (answer, files) = (window.answer(), copy Fs.files)
+    seen.add(answer)
+    _ = press(edit state, "t")
+    expect state.message.contains(answer.words)
+    if answer.words == "Game saved" {
+      expect radio.load("save") == state.trek
+    } else {
+      expect Fs.files == files and state.trek == window.state.trek
+    }
+
+    Fs.files = files
+  })
+
+  expect seen.size == Answer.all.size
 }
