@@ -21,7 +21,8 @@ None.
 11. Following a plan never ends in a rescue.
 12. A turn that I've taken back has cost me no time and no charge.
 13. Taking a turn back and then taking it again leaves me just as taking it once did.
-14. I'm warned before `q` quits when my save has gone.
+14. I'm warned before my game replaces a different save that it didn't write or resume from, and before
+    `q` quits when my save has gone.
 
 ## Other rules that a player would notice
 - A cell is 1 km across, and no ground is higher than the lander's 2,000 m summit. A forecast assumes
@@ -51,6 +52,11 @@ None.
 - A transmission fails if the save can't be written, or if the file holds another expedition, isn't a
   save, or has a sample banked that this game lacks. It also fails after waiting 3 s for another
   game's transmission to end. A file of over 1 MB isn't read.
+- Short of those, it fails with a warning if the file holds a save that's neither what this game last
+  saved or resumed from, nor what it would save now. Any difference counts, even in the map alone, and
+  so does a save that the disk took but reported as failed. A missing file is written at once.
+- After that warning her next transmission, by hand or from a plan, replaces that one save. One that
+  finds no signal, or that the disk fails, doesn't use the warning up. One that finds the file changed does.
 - A game never takes over samples that are banked only in its file, by another copy or by a save that
   the disk reported as failed. Her transmissions are refused until she drills them too, or restarts.
 - A game begins even if its file can't be written. Each transmission then fails, with the reason.

@@ -38,6 +38,8 @@ pub data App {
   trek: Expedition,
   // What this game last saved or resumed from. The file may have changed since.
   last_save: Expedition? = none,
+  // A different save that she has been told is in the file, and that she may now replace.
+  warned_of: Expedition? = none,
   // The last turn that this game shares with its save, or 0 if she hasn't transmitted yet.
   saved_turn: Turn = 0,
   // How the save has her, if it's a turn past that because she took the turn back.
@@ -188,19 +190,40 @@ pub fn App.take_back(edit self) {
 
 pub fn App.needs_sunlight(self) -> Bool { @trek.charge <= low_charge and not @trek.sees(:sun) }
 
+const different_save_warning =
+  "Not sent: the file holds a different save. Press t again to replace it."
+
 // Returns whether it got through.
 pub fn App.transmit(edit self, save_file: Path) -> Bool {
-  sent = radio.transmit(edit @trek, save_file) catch e {
-    @message = match e {
-      expedition.Refusal(refusal) => "{refusal.message}"
-      radio.SaveProblem(problem) => "Not sent: {problem.message}."
-      io.Error(failure) => "Not sent: {failure.reason} ({save_file.display()})."
+  // It may replace only her own last save, and one that she has been warned of since.
+  claim before radio.transmit(_, _, known) { known == [old @last_save, old @warned_of] }
+  claim if result {
+    @last_save == @trek and @warned_of is none
+  } else {
+    @last_save == old @last_save
+  }
+
+  claim @warned_of is none or @warned_of == old @warned_of or @message == different_save_warning
+
+  sent = radio.transmit(edit @trek, save_file, [copy @last_save, copy @warned_of]) catch e {
+    match e {
+      expedition.Refusal(refusal) => @message = refusal.message
+      io.Error(failure) => @message = "Not sent: {failure.reason} ({save_file.display()})."
+      radio.SaveProblem(problem) => {
+        @message = "Not sent: {problem.message}."
+        @warned_of = none
+      }
+      radio.DifferentSave(found) => {
+        @message = different_save_warning
+        @warned_of = found.saved
+      }
     }
 
     return false
   }
 
   @last_save = @trek
+  @warned_of = none
   @note_saved()
   @message = "Earth copies: {sent.with_noun("new sample", "new samples")} banked. Game saved."
   if @trek.is_complete() { @dialog = :complete }

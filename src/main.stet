@@ -11,7 +11,7 @@ import ./radio
 import ./view
 
 // Nothing is ever written but a save, and that only with Earth in view.
-claim before radio.save(saved, _) { saved.sees(:earth) }
+claim before radio.save(saved, _, _) { saved.sees(:earth) }
 claim never uses files except [files.read, radio.save]
 
 // Whether it's new or loaded, the world that she plays has ice only in the dark, and can be won.

@@ -37,10 +37,12 @@ fn start(arguments: Str) -> HostProcess {
   game
 }
 
-fn saved_samples() -> List<expedition.Sample> {
+fn saved_game() -> Expedition {
   contents = read_file_bytes("moon.save") else panic("there's no save")
-  (save_format.decode(contents) else panic("the save is damaged")).samples
+  save_format.decode(contents) else panic("the save is damaged")
 }
+
+fn saved_samples() -> List<expedition.Sample> { saved_game().samples }
 
 test "the game resumes from the last transmission, without what came after it" with scenarios {
   with_game(() => {
@@ -74,6 +76,26 @@ test "of two games that transmit different samples at once, one is refused" with
     press(if is_rock_first { rock } else { ice }, "", "1 new sample banked")
     expect saved_samples()
       == if is_rock_first { [:in_ground, :banked] } else { [:banked, :in_ground] }
+  })
+}
+
+test "of two games that transmit different turns at once, one is warned first" with scenarios {
+  with_game(() => {
+    (early, late) = (start(""), start(""))
+    press(early, "k", "Day 1, 03:00")
+    press(late, "kk", "Day 1, 06:00")
+    early.type_text("t")
+    late.type_text("t")
+    expect becomes_true(
+      10s,
+      () => screen(early).contains("different save") or screen(late).contains("different save"),
+    )
+
+    is_late_first = screen(early).contains("different save")
+    press(if is_late_first { late } else { early }, "", "Game saved")
+    expect saved_game().turn == if is_late_first { 2 } else { 1 }
+    press(if is_late_first { early } else { late }, "t", "Game saved")
+    expect saved_game().turn == if is_late_first { 1 } else { 2 }
   })
 }
 

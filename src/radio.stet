@@ -11,6 +11,9 @@ pub table SaveProblem | message: LogLine {
   more_banked         | "the file has samples that this game lacks, so restart to load it"
 }
 
+// The file holds a save of this expedition that she has to be warned of before it's replaced.
+pub data DifferentSave { saved: Expedition }
+
 // No real game counts this far, and one that's below it can't be played until a count overflows.
 const max_count = 1 << 55
 
@@ -50,45 +53,56 @@ pub fn holds(path: Path, trek: Expedition) -> Bool {
   save_format.decode(contents) == trek
 }
 
-// Banks the logged samples and saves the game. Returns how many were banked.
-pub fn transmit(edit trek: Expedition, path: Path) -> Size {
+// Banks the logged samples and saves the game. Returns how many were banked. `known` has the saves
+// that it may replace without a warning.
+pub fn transmit(edit trek: Expedition, path: Path, known: [Expedition?] = []) -> Size {
   claim if fails { identical(trek, old trek) }
   claim if succeeds {
     is_banked_from(old trek, trek) and result == (old trek).count(:logged)
   }
 
   claim if succeeds {
-    last save(saved, to) returned _ and identical(saved, trek) and to == path
+    last save(saved, to, allowed) returned _
+      and identical(saved, trek)
+      and to == path
+      and allowed == known
   }
 
   claim if (old trek).sees(:earth) { save called }
 
   var sent = copy trek
   count = sent.bank()
-  save(sent, path)
+  save(sent, path, known)
   trek = sent
   count
 }
 
-pub fn save(trek: Expedition, path: Path) {
+pub fn save(trek: Expedition, path: Path, known: [Expedition?] = []) {
   claim if succeeds { io.update(path: path) returned _ }
   claim never uses files except [io.update]
 
-  io.update(path, max_file_size, wait: max_wait, contents => replacement(contents, trek))
+  io.update(path, max_file_size, wait: max_wait, contents => replacement(contents, trek, known))
 }
 
 // What to write over a file's contents. Another copy of the game may be using the same file.
-fn replacement(contents: [u8]?, trek: Expedition) -> List<u8> {
+fn replacement(contents: [u8]?, trek: Expedition, known: [Expedition?]) -> List<u8> {
   claim if succeeds { result == save_format.encode(trek) }
 
-  // It replaces only a save of the same world, and loses no sample that's banked there.
+  // It replaces only a save of the same world, and loses no sample that's banked there. That save
+  // has to be one that she knows of, unless nothing would change.
   claim succeeds
     == (contents is none
       or (contents is some(held)
         and save_format.decode(held) is some(saved)
-        and keeps_banked(saved, trek)))
+        and keeps_banked(saved, trek)
+        and (saved == trek or known.has(saved))))
 
-  if contents is some(held) and conflict(decode(held), trek) is some(problem) { fail problem }
+  if contents is some(held) {
+    saved = decode(held)
+    if conflict(saved, trek) is some(problem) { fail problem }
+    if saved != trek and not known.has(saved) { fail DifferentSave { saved } }
+  }
+
   save_format.encode(trek)
 }
 

@@ -145,5 +145,9 @@ test "if the disk fails after taking a save, the file is ahead until she sends t
   expect transmit(edit trek, "save") fails SaveProblem.more_banked
 
   for action in [Action.walk(:east), :drill, :walk(:west)] { _ = trek.act(action) }
-  expect transmit(edit trek, "save") == 1 and load("save") == trek
+
+  // As far as her game knows it never saved that, so she has to be warned of it.
+  taken = load("save")
+  expect transmit(edit trek, "save") fails DifferentSave { .. }
+  expect transmit(edit trek, "save", [taken]) == 1 and load("save") == trek
 }

@@ -105,6 +105,32 @@ test "she is warned again if the file has changed again, and her next t replaces
   expect restart_gives("Day 3, 15:00", 29)
 }
 
+test "a warning outlasts a lost signal and a full disk, but not a change to the file" {
+  var state = on_the_plain(), other = on_the_plain()
+  _ = press(edit other, "kt")
+  theirs = io.read("save")
+  expect press(edit state, "t").contains(different)
+  io.save("save", "junk")
+  expect press(edit state, "t").contains("isn't a saved expedition")
+  io.save("save", theirs)
+  expect press(edit state, "t").contains(different)
+
+  expect press(edit state, "lt").contains("No signal")
+  Fs.free_bytes = 0
+  expect press(edit state, "ht").contains("Not sent") and not state.message.contains("different")
+  Fs.free_bytes = 1_000_000
+  expect press(edit state, "t").contains("Game saved")
+}
+
+test "saves that differ only in her map are different saves" {
+  var state = on_the_plain(), other = on_the_plain()
+  _ = press(edit state, "t")
+  expect press(edit other, "kut").contains(different)
+  expect press(edit other, "t").contains("Game saved")
+    and other.trek.standing() == state.trek.standing()
+  expect press(edit state, "t").contains(different) and press(edit state, "q").contains(gone)
+}
+
 test "repeating t never replaces a sample that this game lacks" {
   var other = landed()
   _ = banked()
@@ -146,7 +172,7 @@ fn Window.press(edit self, keys: Str) {
     @warned_of = if screen.contains(different) { contents() } else { none }
   }
 
-  _ = press(edit @state, "\r")  // This closes any report.
+  if @state.dialog is not none { _ = press(edit @state, "\r") }
 }
 
 // Does something to the file that no game would. It may put back any earlier version.
@@ -169,7 +195,7 @@ fn play_at_random(check: fn(Window)) {
     var windows = [Window.open(), Window.open()], versions = List<List<u8>>()
     for _ in 0..30 {
       edit window = windows[rng.below(2)]
-      keys = ["t", "t", "t", "pt\r", "k", "j", "u", "hdl", "ldh"]
+      keys = ["t", "t", "t", "pt\r", "k", "j", "u", "l", "h", "hdl", "ldh"]
       match rng.below(10) {
         0 => window = Window.open()
         1 | 2 => meddle(edit rng, versions)
@@ -205,7 +231,7 @@ test "whatever happens to the file, q says so exactly when it no longer holds he
 table Answer  | words: Str {
   no_signal   | "No signal"
   missing     | "Game saved"
-  denied      | "Not sent: permission denied"
+  denied      | "Not sent: access is denied"
   junk        | "isn't a saved expedition"
   more_banked | "samples that this game lacks"
   own         | "Game saved"
@@ -239,7 +265,7 @@ test "whatever happens to the file, t replaces a different save only after warni
     var state = copy window.state
     (answer, files) = (window.answer(), copy Fs.files)
     seen.add(answer)
-    _ = press(edit state, "t")
+    _ = state.transmit("save")
     expect state.message.contains(answer.words)
     if answer.words == "Game saved" {
       expect radio.load("save") == state.trek
