@@ -1,6 +1,14 @@
 // The warnings that she would be left with no sure way to sunlight.
 import system { FakeDisk, FakeLog }
+import ./app { App }
+import ./expedition { Expedition }
+import ./movement { Action }
+import ./planner { Planner }
 import ./player { landed, press, shows }
+import ./sky { Body, Turn }
+import ./suit { Charge }
+import ./terrain { Cell, Heading, Terrain }
+import ./world
 
 with Fs, Disk, FileInfo, FileControl = FakeDisk.new(), Log = FakeLog.new()
 
@@ -20,4 +28,74 @@ test "d still drills after that warning" {
   var state = landed()
   screen = press(edit state, "l" + "j".repeat(13) + " ".repeat(20) + "d")
   expect shows(screen, "Day 5, 09:00", 16) and state.trek.samples[2] == :logged
+}
+
+// A slow model, which shares nothing with plans. It plays by the real rules on the worst ground
+// that fits her map, and tries every way that keeps to that map.
+fn can_reach_sunlight(trek: Expedition, first: [Action]) -> Bool {
+  worst = Terrain { heights: trek.chart.heights.map(height => height else 2000) }
+  var (cell, charge, turn): (Cell, Charge, Turn) = (trek.position, trek.charge, trek.turn)
+  for action in first {
+    next =
+      movement.prospect(worst, cell, charge, turn, action) else panic("she left the survey area")
+    if next.charge == 0 { return false }
+    (cell, charge, turn) = (next.position, next.charge, turn + 1)
+  }
+
+  var states: List<(Cell, Charge)> = [(cell, charge)]
+  while not states.is_empty() {
+    if states.any(((at, _)) => Body.sun.is_in_view(worst, at, turn)) { return true }
+    var later = Set<(Cell, Charge)>()
+    for (at, left) in states {
+      for action in Heading.all.map(heading => Action.walk(heading)) + [Action.rest] {
+        next = movement.prospect(worst, at, left, turn, action) else continue
+        if next.charge > 0 and trek.chart.at(next.position) is not none {
+          later.add((next.position, next.charge))
+        }
+      }
+    }
+
+    (states, turn) = (later.keys(), turn + 1)
+  }
+
+  false
+}
+
+// She has come to the site by the quickest route.
+fn arrived_at(start: Expedition, edit search: Planner, site: Cell) -> App {
+  var state = App { trek: start }
+  route = search.route_to(site) else panic("there's no route")
+  for stop in route.stops[1..route.drilling_turn] { state.act(stop.action) }
+  state
+}
+
+test "at any site and charge, she's told to drill exactly when she could then reach sunlight" {
+  set_time_limit(120s)
+  start = Expedition.new(world.generate(each(1, 2, 3)))
+  var search = Planner.new(start.world.ground, start.world.lander), seen = Set<Text>()
+  for site in start.world.sites {
+    var state = arrived_at(start, edit search, site.cell)
+    for _ in 0..40 {
+      advice = if state.trek.charge <= 30 {
+        running_low
+      } else if can_reach_sunlight(state.trek, [:drill]) {
+        go_ahead
+      } else {
+        think_twice
+      }
+
+      seen.add(advice)
+      expect state.message.ends_with(advice)
+      if advice == running_low { break }
+      if advice == go_ahead {
+        var drilled = copy state
+        _ = press(edit drilled, "dps\r")
+        expect drilled.trek.sees(:sun) and drilled.trek.count(:logged) == 1
+      }
+
+      state.act(:rest)
+    }
+  }
+
+  expect seen.size == 3
 }
