@@ -23,6 +23,8 @@ None.
 13. Taking a turn back and then taking it again leaves me just as taking it once did.
 14. I'm warned before my game replaces a different save that it didn't write or resume from, and before
     `q` quits when my save has gone.
+15. I'm never told to drill where I'd be left with no sure way to sunlight.
+16. That warning gives away nothing about ground that I haven't mapped.
 
 ## Other rules that a player would notice
 - A cell is 1 km across, and no ground is higher than the lander's 2,000 m summit. A forecast assumes
@@ -36,6 +38,10 @@ None.
 - A turn that ends in sunlight gives 5%, and one in shadow takes 2%. A step costs 2% more, plus 1% for
   each full 50 m climbed. Drilling costs 22%.
 - At 30% or less she is warned after each turn that ends in shadow, or on a site that she could drill.
+- She has a *sure way to sunlight* if she's in certain sunlight, or `s` would find a way there, given
+  unlimited room in the plan. It goes by the forecast, even where she can see the true light.
+- Above 30%, on a site that she could drill, she's told to drill if a plan of just `d` would end with
+  such a way, and is otherwise warned that it wouldn't. `d` drills either way.
 - At 0% she is rescued, and doesn't go back to her save: 10 days pass, and she is at the lander with a
   full suit. She keeps her map and her banked samples. Samples that were only logged must be drilled
   again. A rescue doesn't save.

@@ -142,17 +142,23 @@ pub fn App.perform(edit self, action: Action) {
   } else if action == :drill {
     @message = "Sample logged. Find a view of Earth, and press t to bank it."
   } else if @trek.site_here() is some(site) and @trek.samples[site] == :in_ground {
-    advice = if @trek.charge <= low_charge {
-      "Your suit is running low, and drilling may leave it flat."
-    } else {
-      "Press d to drill."
-    }
-
-    @message = "This is site {site + 1}. {advice}"
+    @message = "This is site {site + 1}. {drilling_advice(Knowledge.of(@trek))}"
   } else if @needs_sunlight() {
     @message = "Your suit is running low. Find sunlight!"
   } else if @trek.count(:logged) > 0 and @trek.sees(:earth) {
     @message = "Earth is in view. Press t to bank your samples and save."
+  }
+}
+
+fn drilling_advice(known: Knowledge) -> Str {
+  if known.start.worst <= low_charge {
+    return "Your suit is running low, and drilling may leave it flat."
+  }
+
+  if shortcut.has_way_to_sunlight(known, known.project([:act(:drill)]).end()) {
+    "Press d to drill."
+  } else {
+    "After drilling you'd have no sure way to sunlight."
   }
 }
 

@@ -25,6 +25,13 @@ pub fn seek(edit draft: Plan, known: Knowledge, body: Body) {
   for action in actions { add(edit draft, known, action) }
 }
 
+// Whether she would be in certain sunlight there, or `seek` would find a way to it if a plan had no
+// limit. Each turn short of sunlight drains her suit, so no way has more turns than she has charge.
+pub fn has_way_to_sunlight(known: Knowledge, from: Waypoint) -> Bool {
+  known.outlook(:sun, from.cell, from.turn) == :clear
+    or search(known, from, :sun, max_turns: from.worst) is not none
+}
+
 // Adds rests for as long as they're sure to charge her suit.
 pub fn recharge(edit draft: Plan, known: Knowledge) {
   if not can_recharge(draft, known) { fail Impasse.no_rest }
@@ -56,6 +63,7 @@ fn search(known: Knowledge, from: Waypoint, body: Body, max_turns: Size) -> List
   for elapsed in 0..max_turns {
     turn = from.turn + elapsed + 1
     reached = advance(known, history[elapsed], turn)
+    if reached.is_empty() { return none }
     goals = reached.filter(reach => known.outlook(body, reach.cell, turn) == :clear)
     if goals.max_by(reach => reach.worst) is some(goal) { return retrace(history, goal) }
     history.push(reached)
