@@ -15,6 +15,7 @@ with Fs, Disk, FileInfo, FileControl = FakeDisk.new(), Log = FakeLog.new()
 const go_ahead = "Press d to drill."
 const think_twice = "After drilling you'd have no sure way to sunlight."
 const running_low = "Your suit is running low, and drilling may leave it flat."
+const no_way = "No sure way to sunlight"
 
 test "she isn't told to drill when that would leave her no sure way to sunlight" {
   (rests, charge, advice) =
@@ -28,6 +29,45 @@ test "d still drills after that warning" {
   var state = landed()
   screen = press(edit state, "l" + "j".repeat(13) + " ".repeat(20) + "d")
   expect shows(screen, "Day 5, 09:00", 16) and state.trek.samples[2] == :logged
+}
+
+// The plan's charge, its verdict, and the line under that.
+fn verdict(screen: Str) -> List<Text> {
+  [2, 6, 7].map(
+    row => screen.lines()[row]
+      .pad_end(80)
+      .char_list()[55..]
+      .map(char => "{char}")
+      .join("")
+      .trim_end()
+  )
+}
+
+test "a safe plan that ends with no sure way to sunlight says so, and is still followed" {
+  var state = landed()
+  screen = press(edit state, "l" + "j".repeat(10) + "pjjjd" + " ".repeat(19))
+  expect verdict(screen) == ["Suit 18%", "Safe", ""]
+  expect verdict(press(edit state, " ")) == ["Suit 16%", "Safe", no_way]
+  expect verdict(press(edit state, "\x7f")) == ["Suit 18%", "Safe", ""]
+  expect verdict(press(edit state, " ".repeat(9))) == ["Suit 0%", "Flat by turn 32", ""]
+  expect press(edit state, "\x7f\r").contains("Followed 31 of 31.")
+  expect verdict(press(edit state, "p")) == ["Suit 2%", "Safe", no_way]
+}
+
+test "a full plan has no warning if all that the way to sunlight lacks is room" {
+  set_time_limit(120s)
+  var state = landed()
+  screen = press(edit state, "ph" + "t".repeat(239))
+  expect verdict(screen) == ["Suit 96%", "Safe", ""] and screen.lines()[4].ends_with("hidden")
+  expect screen.contains("240 of 240 entries")
+  expect press(edit state, "s").contains("no way to certain sunlight")
+}
+
+test "the help says how far a safe plan is safe, and fits" {
+  var state = App.begin(u32.max_value())
+  help = press(edit state, "")
+  expect help.contains(`"Safe" covers only the plan's own turns.`)
+  expect help.contains("Drill all 8") and help.contains("Press Enter") and not help.contains("…")
 }
 
 // A slow model, which shares nothing with plans. It plays by the real rules on the worst ground
