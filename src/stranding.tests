@@ -1,4 +1,5 @@
 // The warnings that she would be left with no sure way to sunlight.
+import random
 import system { FakeDisk, FakeLog }
 import ./app { App }
 import ./expedition { Expedition }
@@ -134,6 +135,34 @@ test "at any site and charge, she's told to drill exactly when she could then re
       }
 
       state.act(:rest)
+    }
+  }
+
+  expect seen.size == 3
+}
+
+test "whatever she drafts, a safe plan has the warning exactly when it would strand her" {
+  set_time_limit(120s)
+  seed = each(1, 2, 3)
+  var state = App { trek: Expedition.new(world.generate(u32(seed))), plan_map: :sun }
+  var rng = random.new(seed), seen = Set<(Bool, Bool)>()
+  for _ in 0..12 {
+    // She wanders off in two directions, and lingers until the plan isn't safe, or is long.
+    state.revise(:clear)
+    for _ in 0..2 {
+      heading = Heading.all[rng.below(4)]
+      for _ in 0..rng.below(14) { state.revise(:add(:act(:walk(heading)))) }
+    }
+
+    for _ in 0..12 {
+      [_, shown, warning] = verdict(press(edit state, "")) else panic("there are three lines")
+      actions =
+        state.draft.entries.filter_map(entry => if entry is :act(action) { action } else { none })
+      is_stranded = shown == "Safe" and not can_reach_sunlight(state.trek, actions)
+      expect warning == if is_stranded { no_way } else { "" }
+      seen.add((shown == "Safe", is_stranded))
+      if shown != "Safe" { break }
+      for _ in 0..1 + rng.below(8) { state.revise(:add(:act(:rest))) }
     }
   }
 
