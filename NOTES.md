@@ -23,8 +23,9 @@ None.
 13. Taking a turn back and then taking it again leaves me just as taking it once did.
 14. I'm warned before my game replaces a different save that it didn't write or resume from, and before
     `q` quits when my save has gone.
-15. I'm never told to drill where I'd be left with no sure way to sunlight.
-16. That warning gives away nothing about ground that I haven't mapped.
+15. I'm never told to drill, or shown "Safe" with no warning, where I'd be left with no sure way to
+    sunlight.
+16. Those warnings give away nothing about ground that I haven't mapped.
 
 ## Other rules that a player would notice
 - A cell is 1 km across, and no ground is higher than the lander's 2,000 m summit. A forecast assumes
@@ -80,6 +81,8 @@ None.
   stays there. The lowest charge counts the one that she starts with.
 - A plan is "Flat by turn N" if its best case reaches 0, else "May run flat at turn N" if its worst
   does, else "Safe". N is the first such turn, from 1. A transmission is an entry, but not a turn.
+- A "Safe" plan that ends with no sure way to sunlight says so under the verdict. No other plan does,
+  and it's followed like any other.
 - An empty plan ends here and now, and goes by the forecast even where she can see the true light.
 - `s` and `r` add the fewest steps and rests, over mapped ground, that end with the Sun, or Earth,
   certainly in view and the worst case never 0. Of those they take the highest final worst case.

@@ -37,6 +37,7 @@ fn briefing(trek: Expedition) -> Text {
     A PLAN takes the same keys. s adds a way to sunlight, r a way to radio
     contact, and w a wait. Backspace undoes, c clears, and e switches the
     map. Enter follows the plan, and p or Escape closes it.
+    "Safe" covers only the plan's own turns.
     """
 }
 

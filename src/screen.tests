@@ -367,3 +367,11 @@ test "the plan's map, sidebar and strips are for its last cell and turn, and its
   expect screen.sidebar(10) == "Map: {body.title} forecast"
   screen.check_timeline(state.trek, end, 22)
 }
+
+test "the warning under a safe plan has the color of the other warnings" {
+  var state = App { trek: fixtures.after([:walk(:east)]) }
+  stranded = press(edit state, "p" + " ".repeat(47))
+  flat = press(edit state, " ")
+  expect stranded.sidebar(7) == "No sure way to sunlight" and flat.sidebar(6) == "Flat by turn 48"
+  expect stranded.rows[7][55].1 == flat.rows[6][55].1 and stranded.rows[6][55].1.color == :green
+}

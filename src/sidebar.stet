@@ -8,6 +8,7 @@ import ./legend
 import ./palette
 import ./plan
 import ./projection { Knowledge, Projection, Verdict }
+import ./shortcut
 import ./sky { Body, Turn, hours_per_turn, turns_per_day }
 import ./step_price { Price }
 import ./suit { full_charge, low_charge }
@@ -84,8 +85,10 @@ pub fn show_plan(known: Knowledge, way: Projection, mapped_body: Body) {
     show_body(body, end.turn, known.outlook(body, end.cell, end.turn))
   }
 
-  show_verdict(way.verdict())
-  ui.label("")
+  verdict = way.verdict()
+  show_verdict(verdict)
+  is_stranded = verdict == :safe and not shortcut.has_way_to_sunlight(known, end)
+  ui.label(if is_stranded { "No sure way to sunlight" } else { "" }, style: palette.alarm)
   ui.label("{way.waypoints.size - 1} of {plan.max_entries} entries", style: palette.muted)
   ui.label("")
   legend.show_plan(mapped_body)

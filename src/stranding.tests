@@ -3,9 +3,10 @@ import random
 import system { FakeDisk, FakeLog }
 import ./app { App }
 import ./expedition { Expedition }
+import ./fixtures { plain_with_pit }
 import ./movement { Action }
 import ./planner { Planner }
-import ./player { landed, press, shows }
+import ./player { landed, on_the_plain, press, shows }
 import ./sky { Body, Turn }
 import ./suit { Charge }
 import ./terrain { Cell, Heading, Terrain }
@@ -69,6 +70,29 @@ test "the help says how far a safe plan is safe, and fits" {
   help = press(edit state, "")
   expect help.contains(`"Safe" covers only the plan's own turns.`)
   expect help.contains("Drill all 8") and help.contains("Press Enter") and not help.contains("…")
+}
+
+test "neither warning shows anything of unmapped ground" {
+  set_time_limit(120s)
+  var hilly = plain_with_pit()
+  for y in 0..terrain.rows { hilly.ground.set(Cell { x: 50, y }, 2000) }
+  for x in 0..terrain.columns { hilly.ground.set(Cell { x, y: 1 }, 2000) }
+  var state = on_the_plain(), other = App { trek: Expedition.new(hilly) }, seen = Set<Text>()
+
+  // She waits in the pit. Beside it the plain is really sunlit, and the hills really shade it.
+  for key in ("l" + " ".repeat(46)).chars {
+    for keys in ["{key}", "pd", "c", "p"] {
+      (screen, other_screen) = (press(edit state, keys), press(edit other, keys))
+      expect state.message == other.message and verdict(screen) == verdict(other_screen)
+      seen.extend(
+        [go_ahead, think_twice, no_way]
+          .filter(words => screen.contains(words))
+          .map(words => "{words}")
+      )
+    }
+  }
+
+  expect state.trek.chart == other.trek.chart and seen.size == 3
 }
 
 // A slow model, which shares nothing with plans. It plays by the real rules on the worst ground
