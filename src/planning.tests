@@ -14,6 +14,7 @@ with Fs, Disk, FileInfo, FileControl = FakeDisk.new(), Log = FakeLog.new()
 
 const escape = "\x1b"
 const backspace = "\x7f"
+const ctrl_h = "\x08"
 
 // Types the keys, and returns the text on the screen.
 fn press(edit state: App, keys: Str) -> Text {
@@ -235,4 +236,9 @@ test "the help gives the plan's keys, and closing it leaves the plan open and un
   expect help.contains("p  plan") and help.contains("Enter follows the plan")
   expect help.contains("Drill all 2") and help.contains("Press Enter") and not help.contains("…")
   expect lists(press(edit state, each("\r", escape)), ["Plan: 2 turns"]) and state.trek.turn == 0
+}
+
+test "Backspace removes an entry on a terminal that sends Ctrl-H for it" {
+  var state = landed(1)
+  expect lists(press(edit state, "pll{ctrl_h}"), ["Plan: 1 turn"])
 }

@@ -50,7 +50,7 @@ test "a safe plan that ends with no sure way to sunlight says so, and is still f
   screen = press(edit state, "l" + "j".repeat(10) + "pjjjd" + " ".repeat(19))
   expect verdict(screen) == ["Suit 18%", "Safe", ""]
   expect verdict(press(edit state, " ")) == ["Suit 16%", "Safe", no_way]
-  expect verdict(press(edit state, "\x7f")) == ["Suit 18%", "Safe", ""]
+  expect verdict(press(edit state, "\x08")) == ["Suit 18%", "Safe", ""]
   expect verdict(press(edit state, " ".repeat(9))) == ["Suit 0%", "Flat by turn 32", ""]
   expect press(edit state, "\x7f\r").contains("Followed 31 of 31.")
   expect verdict(press(edit state, "p")) == ["Suit 2%", "Safe", no_way]
