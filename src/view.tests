@@ -181,3 +181,29 @@ test "any keys can be pressed on a screen of any size" (choices: List<u8>, width
     }
   }
 }
+
+// The ways in which terminals send each key that isn't a plain character.
+const spellings: List<(Text, Text)> = [
+  ("\x7f", "\x08"),
+  ("\r", "\n"),
+  ("\x1b[A", "\x1bOA"),
+  ("\x1b[B", "\x1bOB"),
+  ("\x1b[C", "\x1bOC"),
+  ("\x1b[D", "\x1bOD"),
+]
+
+test "a key does the same however the terminal sends it, in every view and box" {
+  (usual, other) = each(spellings)
+  var state = on_the_plain()
+  _ = press(edit state, "kpjjp" + each("", "f", "p", "?", "p?", "q", "pq"))
+  var twin = copy state
+  expect press(edit state, usual) == press(edit twin, other) and state == twin
+}
+
+test "Ctrl-H does nothing outside the plan" {
+  var state = on_the_plain()
+  _ = press(edit state, "kpjjp" + each("", "f", "?", "p?", "q", "pq"))
+  before = copy state
+  _ = press(edit state, "\x08")
+  expect state == before
+}
