@@ -75,6 +75,7 @@ None.
 ### Plans
 - A plan holds up to 240 entries: steps, rests, drillings and transmissions. Drafting changes nothing
   in the game, and a plan isn't saved.
+- In the plan, Ctrl-H is Backspace, since some terminals send it for that key.
 - An entry is refused, with the reason, if it steps off the edge or her map, drills where no sample
   would be left, transmits where Earth is forecast hidden, or is added to a full or "Flat" plan.
 - The worst case takes each uncertain turn as shadow, and the best as sunlight. A case that reaches 0

@@ -126,7 +126,7 @@ fn handle_plan_keys(edit app: App, body: Body, save_file: Path) {
   if ui.is_pressed(:char(' ')) { app.revise(:add(:act(:rest))) }
   if ui.is_pressed(:char('d')) { app.revise(:add(:act(:drill))) }
   if ui.is_pressed(:char('t')) { app.revise(:add(:transmit)) }
-  if ui.is_pressed(:backspace) { app.revise(:remove_last) }
+  if is_backspace_pressed() { app.revise(:remove_last) }
   if ui.is_pressed(:char('c')) { app.revise(:clear) }
   if ui.is_pressed(:char('s')) { app.revise(:seek(:sun)) }
   if ui.is_pressed(:char('r')) { app.revise(:seek(:earth)) }
@@ -134,6 +134,11 @@ fn handle_plan_keys(edit app: App, body: Body, save_file: Path) {
   if ui.is_pressed(:char('e')) { app.plan_map = body.other() }
   if ui.is_pressed(:char('p')) or ui.is_pressed(:escape) { app.close_plan() }
   if ui.is_pressed(:enter) { following.follow(edit app, save_file) }
+}
+
+// Some terminals send Ctrl-H for it.
+fn is_backspace_pressed() -> Bool {
+  ui.is_pressed(:backspace) or ui.is_pressed(:char('h'), mods: :ctrl)
 }
 
 fn show_forecast(trek: Expedition, outlooks: Forecast, query: Query) {

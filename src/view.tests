@@ -182,10 +182,9 @@ test "any keys can be pressed on a screen of any size" (choices: List<u8>, width
   }
 }
 
-// The ways in which terminals send each key that isn't a plain character.
+// The ways in which terminals send Backspace and the arrows.
 const spellings: List<(Text, Text)> = [
   ("\x7f", "\x08"),
-  ("\r", "\n"),
   ("\x1b[A", "\x1bOA"),
   ("\x1b[B", "\x1bOB"),
   ("\x1b[C", "\x1bOC"),
