@@ -130,6 +130,9 @@ pub fn App.act(edit self, action: Action) {
 
 // Takes a turn, by hand or from the plan, and tells her what she needs to know.
 pub fn App.perform(edit self, action: Action) {
+  // Her advice goes by what she knows now, and nothing else.
+  claim every drilling_advice(known) returned _ { known == Knowledge.of(@trek) }
+
   before = @trek.standing()
   outcome = @trek.act(action)
   @last_turn = if outcome == :rescued { :rescued } else { :taken(before) }
@@ -151,6 +154,12 @@ pub fn App.perform(edit self, action: Action) {
 }
 
 fn drilling_advice(known: Knowledge) -> Str {
+  // She's told to drill only if that leaves her a sure way to sunlight.
+  claim if result == "Press d to drill." {
+    known.after(known.start, :act(:drill)) is some(end)
+      and shortcut.is_sure_from(known, end, :sun, end.worst)
+  }
+
   if known.start.worst <= low_charge {
     return "Your suit is running low, and drilling may leave it flat."
   }

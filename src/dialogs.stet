@@ -3,6 +3,7 @@ import extra/term_ui as ui
 import ./app { App, Dialog }
 import ./expedition { Expedition, rescue_days }
 import ./palette
+import ./radio
 import ./sky { hours_per_turn, turns_per_day }
 import ./suit { drilling_effort, heater_cost, meters_climbed_per_percent, solar_gain, step_cost }
 import ./terrain
@@ -64,6 +65,8 @@ fn notice(edit app: App, save_file: Path, title: Str, text: Str, width: Size = 5
 }
 
 pub fn quit_or_ask(edit app: App, save_file: Path) {
+  claim before ui.quit() { is_save_there(old app, save_file) }
+
   is_save_gone = app.is_save_gone(save_file)
   if is_save_gone or app.has_unsaved_progress() {
     app.dialog = :quitting(is_save_gone)
@@ -73,6 +76,8 @@ pub fn quit_or_ask(edit app: App, save_file: Path) {
 }
 
 fn confirm_quit(edit app: App, save_file: Path, is_save_gone: Bool) {
+  claim before ui.quit() { is_save_gone or is_save_there(old app, save_file) }
+
   ui.dialog("quit", "Quit without saving?", gap: 1, () => {
     ui.text(loss_report(app))
     if is_save_gone {
@@ -104,4 +109,12 @@ fn loss_report(app: App) -> Text {
   }
 
   report
+}
+
+// She has never saved, or the file has just been found to hold her last save.
+spec fn is_save_there(app: App, save_file: Path) -> Bool {
+  app.last_save is none
+    or (last radio.holds(path, saved) returned true
+      and path == save_file
+      and saved == app.last_save)
 }

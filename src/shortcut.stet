@@ -4,6 +4,7 @@ import ./plan { Plan }
 import ./projection { Knowledge, Waypoint }
 import ./sky { Body, Turn }
 import ./suit { Charge, full_charge }
+import ./sure_way
 import ./terrain { Cell, cell_count }
 
 // Why a shortcut adds nothing.
@@ -28,6 +29,8 @@ pub fn seek(edit draft: Plan, known: Knowledge, body: Body) {
 // Whether she would be in certain sunlight there, or `seek` would find a way to it if a plan had no
 // limit. Each turn short of sunlight drains her suit, so no way has more turns than she has charge.
 pub fn has_way_to_sunlight(known: Knowledge, from: Waypoint) -> Bool {
+  claim if result and from.worst > 0 { is_sure_from(known, from, :sun, from.worst) }
+
   known.outlook(:sun, from.cell, from.turn) == :clear
     or search(known, from, :sun, max_turns: from.worst) is not none
 }
@@ -56,13 +59,31 @@ const moves: List<Action> = [:rest, :walk(:north), :walk(:east), :walk(:south), 
 
 // More charge never leaves her worse off, so it's enough to keep the most for each cell and turn.
 fn search(known: Knowledge, from: Waypoint, body: Body, max_turns: Size) -> List<Action>? {
+  claim if result is not none { is_sure_from(known, from, body, max_turns) }
+
   if from.worst == 0 { return none }
   var history: List<List<Reach>> = [
     [Reach { cell: from.cell, worst: from.worst, action: :rest, previous: 0 }],
   ]
   for elapsed in 0..max_turns {
+    invariant history.size == elapsed + 1
+    invariant every reach in history[elapsed] {
+      reach.worst > 0
+        and if reach.is_sure(known, body, from.turn + elapsed, max_turns - elapsed) {
+          is_sure_from(known, from, body, max_turns)
+        }
+    }
+
     turn = from.turn + elapsed + 1
     reached = advance(known, history[elapsed], turn)
+    prove every reach in reached {
+      if reach.is_sure(known, body, turn, max_turns - elapsed - 1) {
+        is_sure_from(known, from, body, max_turns)
+      }
+    } by {
+      extends_back(known, body, history[elapsed], reach, turn, max_turns - elapsed - 1)
+    }
+
     if reached.is_empty() { return none }
     goals = reached.filter(reach => known.outlook(body, reach.cell, turn) == :clear)
     if goals.max_by(reach => reach.worst) is some(goal) { return retrace(history, goal) }
@@ -74,12 +95,26 @@ fn search(known: Knowledge, from: Waypoint, body: Body, max_turns: Size) -> List
 
 // Where a rest or a step could take her by `turn`, without the worst case reaching 0.
 fn advance(known: Knowledge, before: [Reach], turn: Turn) -> List<Reach> {
+  claim every reach in result { reach.comes_from(known, before, turn) }
+
   var best: List<Reach?> = List.filled(cell_count, none)
 
   // A sight line is slow, so each cell's is followed only once.
   var sunlit: List<Bool?> = List.filled(cell_count, none)
   for previous, reach in before {
+    invariant every found in best {
+      if found is some(way) { way.comes_from(known, before, turn) }
+    }
+
+    invariant is_light_at(known, turn, sunlit)
+
     for action in moves {
+      invariant every found in best {
+        if found is some(way) { way.comes_from(known, before, turn) }
+      }
+
+      invariant is_light_at(known, turn, sunlit)
+
       (cell, effort) = known.leg(reach.cell, action) else continue
       at = cell.index()
       is_sunlit = sunlit[at] else (known.outlook(:sun, cell, turn) == :clear)
@@ -100,4 +135,44 @@ fn retrace(history: [List<Reach>], goal: Reach) -> List<Action> {
   }
 
   actions.reversed()
+}
+
+pub spec fn is_sure_from(known: Knowledge, from: Waypoint, body: Body, turns: Int) -> Bool {
+  sure_way.exists(known, body, from.cell, from.turn, from.worst, turns)
+}
+
+spec fn Reach.is_sure(self, known: Knowledge, body: Body, turn: Int, turns: Int) -> Bool {
+  sure_way.exists(known, body, @cell, turn, @worst, turns)
+}
+
+spec fn Reach.comes_from(self, known: Knowledge, before: [Reach], turn: Turn) -> Bool {
+  @previous < before.size
+    and @action != :drill
+    and known.leg(before[@previous].cell, @action) is some((cell, effort))
+    and cell == @cell
+    and @worst
+      == suit.after_turn(before[@previous].worst, effort, known.outlook(:sun, cell, turn) == :clear)
+    and @worst > 0
+}
+
+spec fn is_light_at(known: Knowledge, turn: Turn, sunlit: [Bool?]) -> Bool {
+  sunlit.size == cell_count and every cell: Cell {
+    sunlit[cell.index()] is none
+      or sunlit[cell.index()] == (known.outlook(:sun, cell, turn) == :clear)
+  }
+}
+
+// A sure way from where a move leaves her is one from where it began.
+proof fn extends_back(
+  known: Knowledge,
+  body: Body,
+  before: [Reach],
+  reach: Reach,
+  turn: Turn,
+  turns: Size,
+) {
+  require reach.comes_from(known, before, turn) and before[reach.previous].worst > 0
+  claim if reach.is_sure(known, body, turn, turns) {
+    before[reach.previous].is_sure(known, body, turn - 1, turns + 1)
+  }
 }

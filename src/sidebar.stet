@@ -74,6 +74,12 @@ pub fn show_plan(known: Knowledge, way: Projection, mapped_body: Body) {
       and outlook == known.outlooks.outlook(way.end().cell, body.direction(turn))
   }
 
+  // "Safe" comes with a warning unless the plan ends with a sure way to sunlight.
+  claim if way.verdict() == :safe
+      and not shortcut.is_sure_from(known, way.end(), :sun, way.end().worst) {
+    ui.label("No sure way to sunlight") called
+  }
+
   end = way.end()
   ui.label("Plan: {way.turns().with_noun("turn", "turns")}", style: Style { bold: true })
   ui.label(clock(end.turn))
