@@ -109,12 +109,6 @@ fn advance(known: Knowledge, before: [Reach], turn: Turn) -> List<Reach> {
     invariant is_light_at(known, turn, sunlit)
 
     for action in moves {
-      invariant every found in best {
-        if found is some(way) { way.comes_from(known, before, turn) }
-      }
-
-      invariant is_light_at(known, turn, sunlit)
-
       (cell, effort) = known.leg(reach.cell, action) else continue
       at = cell.index()
       is_sunlit = sunlit[at] else (known.outlook(:sun, cell, turn) == :clear)

@@ -18,23 +18,28 @@ pub spec fn exists(
 ) -> Bool {
   decreases turns
 
-  worst > 0
-    and (is_certain(known, body, cell, turn)
-      or (turns > 0 and any action: Action {
-        action != :drill
-          and known.leg(cell, action) is some((next, effort))
-          and exists(
-            known,
-            body,
-            next,
-            turn + 1,
-            suit.after_turn(worst, effort, is_certain(known, :sun, next, turn + 1)),
-            turns - 1,
-          )
-      }))
+  if worst == 0 { return false }
+  if is_certain(known, body, cell, turn) { return true }
+  turns > 0 and any action: Action {
+    moved(known, cell, turn, worst, action) is some((next, left))
+      and exists(known, body, next, turn + 1, left, turns - 1)
+  }
 }
 
-pub spec fn is_certain(known: Knowledge, body: Body, cell: Cell, turn: Int) -> Bool {
+// Where a step or a rest leaves her, and her worst case there.
+spec fn moved(
+  known: Knowledge,
+  cell: Cell,
+  turn: Int,
+  worst: Charge,
+  action: Action,
+) -> (Cell, Charge)? {
+  if action == :drill { return none }
+  (next, effort) = known.leg(cell, action) else return none
+  (next, suit.after_turn(worst, effort, is_certain(known, :sun, next, turn + 1)))
+}
+
+spec fn is_certain(known: Knowledge, body: Body, cell: Cell, turn: Int) -> Bool {
   known.outlook(body, cell, turn.floor_mod(240)) == :clear
 }
 
@@ -42,19 +47,14 @@ pub spec fn is_certain(known: Knowledge, body: Body, cell: Cell, turn: Int) -> B
 spec fn reaches_sunlight(ground: Terrain, cell: Cell, turn: Int, charge: Int, turns: Int) -> Bool {
   decreases turns
 
-  charge > 0
-    and (Body.sun.is_in_view(ground, cell, turn.floor_mod(240))
-      or (turns > 0 and any action: Action {
-        action != :drill
-          and destination(cell, action) is some(next)
-          and reaches_sunlight(
-            ground,
-            next,
-            turn + 1,
-            min(charge + charge_gain(ground, cell, turn, action), 100),
-            turns - 1,
-          )
-      }))
+  if charge <= 0 { return false }
+  if Body.sun.is_in_view(ground, cell, turn.floor_mod(240)) { return true }
+  turns > 0 and any action: Action {
+    left = min(charge + charge_gain(ground, cell, turn, action), 100)
+    action != :drill
+      and destination(cell, action) is some(next)
+      and reaches_sunlight(ground, next, turn + 1, left, turns - 1)
+  }
 }
 
 // Whatever the unmapped ground holds, a sure way to sunlight doesn't strand her.
@@ -75,46 +75,19 @@ pub proof fn never_lies(
   decreases turns
 
   forecast.never_lies(known.chart, ground, cell, Body.sun.direction(turn.floor_mod(240)))
-  if turns > 0 {
-    prove every action: Action {
-      if action != :drill
-          and known.leg(cell, action) is some((next, effort))
-          and exists(
-            known,
-            :sun,
-            next,
-            turn + 1,
-            suit.after_turn(worst, effort, is_certain(known, :sun, next, turn + 1)),
-            turns - 1,
-          ) {
-        destination(cell, action) == next
-          and reaches_sunlight(
-            ground,
-            next,
-            turn + 1,
-            min(charge + charge_gain(ground, cell, turn, action), 100),
-            turns - 1,
-          )
-      }
-    } by {
-      if known.leg(cell, action) is some((next, effort)) {
-        forecast.never_lies(
-          known.chart,
-          ground,
-          next,
-          Body.sun.direction((turn + 1).floor_mod(240)),
-        )
-        spec left = suit.after_turn(worst, effort, is_certain(known, :sun, next, turn + 1))
-        never_lies(
-          known,
-          ground,
-          next,
-          turn + 1,
-          left,
-          min(charge + charge_gain(ground, cell, turn, action), 100),
-          turns - 1,
-        )
-      }
+  prove every action: Action {
+    real = min(charge + charge_gain(ground, cell, turn, action), 100)
+    if turns > 0
+        and moved(known, cell, turn, worst, action) is some((next, left))
+        and exists(known, :sun, next, turn + 1, left, turns - 1) {
+      destination(cell, action) == next
+        and reaches_sunlight(ground, next, turn + 1, real, turns - 1)
+    }
+  } by {
+    if turns > 0 and moved(known, cell, turn, worst, action) is some((next, left)) and left > 0 {
+      spec charged = min(charge + charge_gain(ground, cell, turn, action), 100)
+      forecast.never_lies(known.chart, ground, next, Body.sun.direction((turn + 1).floor_mod(240)))
+      never_lies(known, ground, next, turn + 1, left, charged, turns - 1)
     }
   }
 }
