@@ -49,6 +49,9 @@ pub fn holds(path: Path, trek: Expedition) -> Bool {
   claim result
     == any io.read(from, _) returned held { from == path and save_format.decode(held) == trek }
 
+  // Reading a pipe could wait forever.
+  details = io.stat(path) catch _ { return false }
+  if details?.kind != :file { return false }
   contents = io.read(path, max_file_size) catch _ { return false }
   save_format.decode(contents) == trek
 }

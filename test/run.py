@@ -29,7 +29,10 @@ def words(output):
 
 
 def play(columns, rows, steps, quit_keys, file="moon.save"):
-    """Types each group of keys and waits for the text beside it, and then quits."""
+    """Types each group of keys and waits for the text beside it, and then quits.
+
+    A step that's a function is called instead, while the game stays open.
+    """
     terminal, other_end = pty.openpty()
     fcntl.ioctl(other_end, termios.TIOCSWINSZ, struct.pack("HHHH", rows, columns, 0, 0))
     game = subprocess.Popen(
@@ -43,7 +46,12 @@ def play(columns, rows, steps, quit_keys, file="moon.save"):
     os.close(other_end)
     deadline = time.monotonic() + 50
     try:
-        for keys, expected in steps:
+        for step in steps:
+            if callable(step):
+                step()
+                continue
+
+            keys, expected = step
             print(f"typing {keys!r}, and waiting for {expected!r}")
             if keys:
                 os.write(terminal, (keys + REDRAW).encode())
@@ -110,3 +118,40 @@ play(80, 24, [
     ("", "Day 30, 21:00"),
     ("u", "nothing to take back"),
 ], quit_keys="q", file="back.save")
+
+# The save is deleted, and then replaced by a pipe that nobody writes to, which mustn't freeze `q`.
+bank = [("", "Press Enter"), ("\rl" + "j" * 10 + "pjjjdrt\r", "1 new sample banked")]
+play(80, 24, bank + [
+    lambda: os.remove("gone.save"),
+    ("q", "The file no longer holds your save."),
+    lambda: os.mkfifo("gone.save"),
+    ("nq", "The file no longer holds your save."),
+    lambda: os.remove("gone.save"),
+    ("nt", "Game saved"),
+], quit_keys="q", file="gone.save")
+
+# A second window saves a day later, and the first has to press `t` twice to replace that.
+play(80, 24, bank + [
+    lambda: play(80, 24, [
+        ("", "Day 3, 15:00"),
+        (" " * 8 + "t", "Game saved"),
+    ], quit_keys="q", file="shared.save"),
+    ("t", "the file holds a different save"),
+    lambda: play(80, 24, [("", "Day 4, 15:00")], quit_keys="q", file="shared.save"),
+    ("t", "Game saved"),
+], quit_keys="q", file="shared.save")
+
+# She is warned of a plan, and of a drilling, that would strand her. Backspace is sent as Ctrl-H.
+play(80, 24, [
+    ("", "Press Enter"),
+    ("\rl" + "j" * 10 + "pjjjd" + " " * 20, "No sure way to sunlight"),
+    ("\x08", "Suit 18%"),
+    ("pjjj" + " " * 20, "After drilling you'd have no sure way to sunlight."),
+], quit_keys="qy", file="stranded.save")
+
+# The way to sunlight is sought after every key of the longest plan, which ends in shadow.
+play(300, 100, [
+    ("", "Press Enter"),
+    ("\rph" + "t" * 239, "240 of 240 entries"),
+    ("s", "no way to certain sunlight"),
+], quit_keys="q", file="stranded.save")
