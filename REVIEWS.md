@@ -1,5 +1,8 @@
 # Reviews
 
+No gap below is still open. Gaps 1, 3, 7 and 8 now have warnings, and the owner has accepted 2, 4, 5, 6
+and 9 as they are.
+
 ## 2027-01-08, at 0c6f7fc: no bug found
 What I tried, on the built program in a real terminal unless it says otherwise:
 - Three whole expeditions (seeds 1, 7 and 424242) with about 500 turns taken back, and three random
