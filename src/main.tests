@@ -60,6 +60,26 @@ test "the game resumes from the last transmission, without what came after it" w
   })
 }
 
+test "a game that's won quits without asking, and reopens on its report" with scenarios {
+  with_game(() => {
+    first = start("")
+    press(first, "hdlldht", "Survey complete")
+    report = "All 2 samples are banked, after 0 days and 0"
+    expect screen(first).contains(report)
+    first.type_text("q")
+    expect first.wait_for_exit(1s) == 0
+
+    second = start("")
+    expect screen(second).contains("Survey complete") and screen(second).contains(report)
+    second.type_text("\r")
+    expect becomes_true(10s, () => not screen(second).contains("Survey complete"))
+    expect screen(second).contains("Banked 2 of 2")
+    expect screen(second).contains("Resumed from your last transmission.")
+    second.type_text("q")
+    expect second.wait_for_exit(1s) == 0
+  })
+}
+
 test "of two games that transmit different samples at once, one is refused" with scenarios {
   with_game(() => {
     (ice, rock) = (start(""), start(""))
@@ -128,6 +148,16 @@ test "a new expedition writes nothing until she transmits" with scenarios {
     expect read_file_bytes("new.save") is none
     press(game, "\rt", "Earth copies")
     expect save_format.decode(read_file_bytes("new.save") else [])?.world == world.generate(5)
+  })
+}
+
+test "a seed that isn't a number from 0 to 4294967295 is refused" with scenarios {
+  scenarios.run(main, autostart: false, () => {
+    for seed in ["abc", "-1", "4294967296"] {
+      refusal = run_command("--seed {seed}")
+      expect refusal.exit_code == 2 and refusal.stderr.contains("--seed")
+      expect read_file_bytes("moon.save") is none
+    }
   })
 }
 

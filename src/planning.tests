@@ -238,6 +238,28 @@ test "the help gives the plan's keys, and closing it leaves the plan open and un
   expect lists(press(edit state, each("\r", escape)), ["Plan: 2 turns"]) and state.trek.turn == 0
 }
 
+test "the plan's map stays as it is under the quit box, and is the Sun's when it's reopened" {
+  var state = landed(1)
+  expect press(edit state, "hpellq").contains("You would lose 1 ")
+  expect lists(press(edit state, "n"), ["Plan: 2 turns", "Map: Earth forecast"])
+  expect lists(press(edit state, "pp"), ["Plan: 2 turns", "Map: Sun forecast"])
+}
+
+test "what the last entry would have told her takes the place of the hints, until her next key" {
+  var state = landed(1)
+  hints = copy press(edit state, "").lines()[23]
+  var screen = press(edit state, "l" + "j".repeat(10) + "pjjj" + " ".repeat(20) + "\r")
+  expect screen.lines()[1].ends_with(" 40%")
+  expect screen.lines()[22..] == [
+    "Followed 23 of 23. That's the whole plan.",
+    "This is site 3. After drilling you'd have no sure way to sunlight.",
+  ]
+
+  screen = press(edit state, "u")
+  expect screen.lines()[1].ends_with(" 42%") and hints.starts_with("arrows walk")
+  expect screen.lines()[22..] == ["Took back the last turn.", hints]
+}
+
 test "Backspace removes an entry on a terminal that sends Ctrl-H for it" {
   var state = landed(1)
   expect lists(press(edit state, "pll{ctrl_h}"), ["Plan: 1 turn"])

@@ -145,6 +145,16 @@ test "quitting says so if the save still has a turn that she took back" {
   expect screen.contains("Your save still has a turn that you took back.")
 }
 
+test "quitting after a rescue counts from the turn that she took back" {
+  var state = landed()
+  expect press(edit state, "ktul" + "j".repeat(13) + "d" + " ".repeat(28)).contains("ran flat")
+  box = press(edit state, "q")
+  expect box.contains("You would lose 122 ") and box.contains("turns and 0 logged samples.")
+  expect box.contains("Your save still has a turn that you took back.")
+  expect shows(press(edit state, "n"), "Day 16, 06:00", 100) and state.dialog is none
+  expect press(edit state, "tq") == "quit"
+}
+
 test "quitting doesn't ask once she stands as her save has her" {
   var state = on_the_plain()
   expect press(edit state, each("ktju", "ktuk", "ktupk\r", "ktut", "ktujt", "ktujuk") + "q")

@@ -71,6 +71,19 @@ test "the forecast looks ahead without moving her or the clock" {
   expect press(edit state, " dtf").contains("Suit") and state.trek == on_the_plain().trek
 }
 
+test "the forecast keeps its question under the help, and forgets it once it's closed" {
+  var state = App.begin(1)
+  for keys in ["\rfell>>", "?\r"] {
+    screen = press(edit state, keys)
+    expect screen.contains("Earth forecast +17 turns") and screen.contains("2 steps away, 1844 m")
+  }
+
+  expect press(edit state, "\x1b").contains("Day 1, 00:00  2000 m")
+  reopened = press(edit state, "f")
+  expect reopened.contains("Sun forecast +1 turn") and reopened.contains("0 steps away, 2000 m")
+  expect press(edit state, "k".repeat(25)).contains("20 steps away, unmapped")
+}
+
 test "the forecast marks what unmapped ground could shade, and has nothing for that ground" {
   var state = on_the_plain()
   screen = press(edit state, "f")
@@ -110,6 +123,16 @@ test "she is told when her suit is low, and when she can send what she has logge
   expect press(edit state, "l" + " ".repeat(21)).contains("Find sunlight!")
 }
 
+test "after drilling she's sent to find sunlight at 30%, and a view of Earth above that" {
+  (rests, charge, advice) = each(
+    (12, 32, "Sample logged. Find a view of Earth, and press t to bank it."),
+    (13, 30, "Sample logged. Your suit is running low. Find sunlight!"),
+  )
+  var state = App.begin(1)
+  screen = press(edit state, "\rl" + "j".repeat(13) + " ".repeat(rests) + "d")
+  expect state.trek.charge == charge and screen.lines()[22] == advice
+}
+
 test "she isn't told to drill when that would leave her suit flat" {
   var state = on_the_plain()
   screen = press(edit state, "hdll" + " ".repeat(33))
@@ -147,6 +170,13 @@ test "she is told why a transmission failed, however long the file's name is" {
   var state = on_the_plain()
   _ = state.transmit("no-such-folder/of-saved-games/sunlight-and-earthlight/second-expedition.save")
   expect press(edit state, "").contains("no such file or folder")
+}
+
+test "a line break in the file's name carries that reason on to a second line" {
+  var state = on_the_plain()
+  _ = state.transmit("no-such\nfolder/save")
+  expect press(edit state, "").lines()[22..]
+    == ["Not sent: no such file or folder (no-such", "folder/save)."]
 }
 
 test "she is told why an action is refused, and a step off the edge has no price" {
