@@ -5,8 +5,9 @@ import ./movement { Action }
 import ./plan { Plan }
 import ./projection { Entry, Knowledge }
 import ./radio
+import ./save_memory { SaveMemory }
 import ./shortcut
-import ./sky { Body, Turn, turns_per_month }
+import ./sky { Body, turns_per_month }
 import ./suit { low_charge }
 import ./terrain { Cell, Heading }
 import ./world
@@ -36,14 +37,7 @@ pub type LastTurn = not_yet | taken(Standing) | taken_back | rescued
 
 pub data App {
   trek: Expedition,
-  // What this game last saved or resumed from. The file may have changed since.
-  last_save: Expedition? = none,
-  // A different save that she has been told is in the file, and that she may now replace.
-  warned_of: Expedition? = none,
-  // The last turn that this game shares with its save, or 0 if she hasn't transmitted yet.
-  saved_turn: Turn = 0,
-  // How the save has her, if it's a turn past that because she took the turn back.
-  save_ahead: Standing? = none,
+  save_memory: SaveMemory = SaveMemory.blank(),
   // What came of the last key. After a plan is followed, it may have two lines.
   message: Text = "",
   dialog: Dialog? = none,
@@ -62,26 +56,18 @@ pub fn App.begin(seed: u32) -> App {
 
 pub fn App.resume(take saved: Expedition) -> App {
   App {
-    last_save: saved,
-    saved_turn: saved.turn,
+    save_memory: SaveMemory.of(saved),
     message: "Resumed from your last transmission.",
     dialog: if saved.is_complete() { :complete } else { none },
     trek: saved,
   }
 }
 
-pub fn App.has_unsaved_progress(self) -> Bool {
-  @trek.turn != @saved_turn or @save_ahead is not none
-}
+// `q` asks first if either of the next two is true.
+pub fn App.has_unsaved_progress(self) -> Bool { @save_memory.has_unsaved_progress(@trek) }
 
 pub fn App.is_save_gone(self, save_file: Path) -> Bool {
-  @last_save is some(saved) and not radio.holds(save_file, saved)
-}
-
-// She stands just as her save has her.
-fn App.note_saved(edit self) {
-  @saved_turn = @trek.turn
-  @save_ahead = none
+  @save_memory.own is some(saved) and not radio.holds(save_file, saved)
 }
 
 pub fn App.open_forecast(edit self) {
@@ -136,7 +122,7 @@ pub fn App.perform(edit self, action: Action) {
   before = @trek.standing()
   outcome = @trek.act(action)
   @last_turn = if outcome == :rescued { :rescued } else { :taken(before) }
-  if @save_ahead == @trek.standing() { @note_saved() }
+  @save_memory.note_turn(@trek)
   @message.clear()
   if outcome == :rescued {
     @dialog = :rescued
@@ -185,17 +171,12 @@ pub fn App.take_back(edit self) {
     :taken_back => @message = "There's nothing to take back, since u goes back one turn only."
     :rescued => @message = "A rescue can't be taken back."
     :taken(before) => {
-      after = @trek.standing()
       @trek.go_back(before) catch refusal {
         @message = refusal.message
         return
       }
 
-      if @saved_turn == after.turn {
-        @saved_turn = before.turn
-        @save_ahead = after
-      }
-
+      @save_memory.note_taking_back(@trek)
       @last_turn = :taken_back
       @draft.clear()
       @message = "Took back the last turn."
@@ -211,35 +192,35 @@ const different_save_warning =
 // Returns whether it got through.
 pub fn App.transmit(edit self, save_file: Path) -> Bool {
   // It may replace only her own last save, and one that she has been warned of since.
-  claim before radio.transmit(_, _, known) { known == [old @last_save, old @warned_of] }
+  claim before radio.transmit(_, _, memory) { memory == old @save_memory }
   claim if result {
-    @last_save == @trek and @warned_of is none
+    @save_memory.own == @trek and @save_memory.warned_of is none
   } else {
-    @last_save == old @last_save
+    @save_memory.own == old @save_memory.own
   }
 
-  claim @warned_of is none or @warned_of == old @warned_of or @message == different_save_warning
+  claim @save_memory.warned_of is none
+    or @save_memory.warned_of == old @save_memory.warned_of
+    or @message == different_save_warning
 
-  sent = radio.transmit(edit @trek, save_file, [copy @last_save, copy @warned_of]) catch e {
+  sent = radio.transmit(edit @trek, save_file, @save_memory) catch e {
     match e {
       expedition.Refusal(refusal) => @message = refusal.message
       io.Error(failure) => @message = "Not sent: {failure.reason} ({save_file.display()})."
       radio.SaveProblem(problem) => {
         @message = "Not sent: {problem.message}."
-        @warned_of = none
+        @save_memory.forget_warning()
       }
       radio.DifferentSave(found) => {
         @message = different_save_warning
-        @warned_of = found.saved
+        @save_memory.note_warning(found.saved)
       }
     }
 
     return false
   }
 
-  @last_save = @trek
-  @warned_of = none
-  @note_saved()
+  @save_memory = SaveMemory.of(@trek)
   @message = "Earth copies: {sent.with_noun("new sample", "new samples")} banked. Game saved."
   if @trek.is_complete() { @dialog = :complete }
   true

@@ -82,7 +82,7 @@ fn confirm_quit(edit app: App, save_file: Path, is_save_gone: Bool) {
     ui.text(loss_report(app))
     if is_save_gone {
       ui.text("The file no longer holds your save.")
-    } else if app.save_ahead is not none {
+    } else if app.save_memory.is_ahead {
       ui.text("Your save still has a turn that you took back.")
     }
 
@@ -101,7 +101,7 @@ fn confirm_quit(edit app: App, save_file: Path, is_save_gone: Bool) {
 }
 
 fn loss_report(app: App) -> Text {
-  (turns, samples) = (app.trek.turn - app.saved_turn, app.trek.count(:logged))
+  (turns, samples) = (app.save_memory.unsaved_turns(app.trek), app.trek.count(:logged))
   var report = "Only a transmission saves."
   if turns != 0 or samples != 0 {
     report.add(" You would lose {turns.with_noun("turn", "turns")} and ")
@@ -113,8 +113,8 @@ fn loss_report(app: App) -> Text {
 
 // She has never saved, or the file has just been found to hold her last save.
 spec fn is_save_there(app: App, save_file: Path) -> Bool {
-  app.last_save is none
+  app.save_memory.own is none
     or (last radio.holds(path, saved) returned true
       and path == save_file
-      and saved == app.last_save)
+      and saved == app.save_memory.own)
 }

@@ -64,7 +64,7 @@ test "following is just like pressing the keys, keeps between the cases, and nev
         expect way.waypoints[i + 1].worst <= by_hand.trek.charge <= way.waypoints[i + 1].best
       }
 
-      expect state.trek == by_hand.trek and state.saved_turn == by_hand.saved_turn
+      expect state.trek == by_hand.trek and state.save_memory == by_hand.save_memory
       expect radio.load("./{game}.save") == radio.load("./{game}-by-hand.save")
       expect state.draft.entries == entries[tried..] and state.trek.rescues == 0
       expect state.message.starts_with("Followed {tried} of {entries.size}.")

@@ -3,6 +3,7 @@
 import io
 import ./expedition { Expedition, is_banked_from }
 import ./save_format
+import ./save_memory { SaveMemory }
 
 pub table SaveProblem | message: LogLine {
   unreadable          | "the file isn't a saved expedition, or it's damaged"
@@ -56,54 +57,53 @@ pub fn holds(path: Path, trek: Expedition) -> Bool {
   save_format.decode(contents) == trek
 }
 
-// Banks the logged samples and saves the game. Returns how many were banked. `known` has the saves
-// that it may replace without a warning.
-pub fn transmit(edit trek: Expedition, path: Path, known: [Expedition?] = []) -> Size {
+// Banks the logged samples and saves the game. Returns how many were banked.
+pub fn transmit(edit trek: Expedition, path: Path, memory: SaveMemory) -> Size {
   claim if fails { identical(trek, old trek) }
   claim if succeeds {
     is_banked_from(old trek, trek) and result == (old trek).count(:logged)
   }
 
   claim if succeeds {
-    last save(saved, to, allowed) returned _
+    last save(saved, to, passed) returned _
       and identical(saved, trek)
       and to == path
-      and allowed == known
+      and passed == memory
   }
 
   claim if (old trek).sees(:earth) { save called }
 
   var sent = copy trek
   count = sent.bank()
-  save(sent, path, known)
+  save(sent, path, memory)
   trek = sent
   count
 }
 
-pub fn save(trek: Expedition, path: Path, known: [Expedition?] = []) {
+pub fn save(trek: Expedition, path: Path, memory: SaveMemory) {
   claim if succeeds { io.update(path: path) returned _ }
   claim never uses files except [io.update]
 
-  io.update(path, max_file_size, wait: max_wait, contents => replacement(contents, trek, known))
+  io.update(path, max_file_size, wait: max_wait, contents => replacement(contents, trek, memory))
 }
 
 // What to write over a file's contents. Another copy of the game may be using the same file.
-fn replacement(contents: [u8]?, trek: Expedition, known: [Expedition?]) -> List<u8> {
+fn replacement(contents: [u8]?, trek: Expedition, memory: SaveMemory) -> List<u8> {
   claim if succeeds { result == save_format.encode(trek) }
 
   // It replaces only a save of the same world, and loses no sample that's banked there. That save
-  // has to be one that she knows of, unless nothing would change.
+  // has to be her own, or one that she has been warned of, unless nothing would change.
   claim succeeds
     == (contents is none
       or (contents is some(held)
         and save_format.decode(held) is some(saved)
         and keeps_banked(saved, trek)
-        and (saved == trek or known.has(saved))))
+        and (saved == trek or memory.own == saved or memory.warned_of == saved)))
 
   if contents is some(held) {
     saved = decode(held)
     if conflict(saved, trek) is some(problem) { fail problem }
-    if saved != trek and not known.has(saved) { fail DifferentSave { saved } }
+    if saved != trek and not memory.may_replace(saved) { fail DifferentSave { saved } }
   }
 
   save_format.encode(trek)

@@ -220,7 +220,7 @@ test "whatever happens to the file, q says so exactly when it no longer holds he
     // She quits from the trek, the forecast, the plan or the help.
     box = press(edit state, ["q", "fq", "pq", "?q"][(state.trek.turn + seen.size) % 4])
     expect box.contains(gone) == is_gone and (box == "quit") == not (is_gone or is_ahead)
-    has_loss = state.trek.turn != state.saved_turn or state.trek.count(:logged) > 0
+    has_loss = state.save_memory.unsaved_turns(state.trek) != 0 or state.trek.count(:logged) > 0
     expect box.contains("You would lose") == has_loss and not box.contains("…")
   })
 
