@@ -1,6 +1,7 @@
 // The state of the interface, and what the player can do to it.
 import io
-import ./expedition { Expedition, Standing }
+import ./advice
+import ./expedition { Expedition, Outcome, Standing }
 import ./movement { Action }
 import ./plan { Plan }
 import ./projection { Entry, Knowledge }
@@ -8,7 +9,6 @@ import ./radio
 import ./save_memory { SaveMemory }
 import ./shortcut
 import ./sky { Body, turns_per_month }
-import ./suit { low_charge }
 import ./terrain { Cell, Heading }
 import ./world
 
@@ -105,56 +105,33 @@ pub fn App.revise(edit self, revision: Revision) {
   }
 }
 
-pub fn App.act(edit self, action: Action) {
-  @perform(action) catch refusal {
+// Takes a turn that isn't from the plan, and tells her what came of it.
+pub fn App.act_by_hand(edit self, action: Action) {
+  // Her advice goes by what she knows now, and nothing else.
+  claim every advice.on_drilling(known) returned _ { known == Knowledge.of(@trek) }
+
+  outcome = @take_turn(action) catch refusal {
     @message = refusal.message
     return
   }
 
   @draft.clear()
+  match outcome {
+    :done => @message = advice.after_turn(@trek, action)
+    :rescued => {
+      @message.clear()
+      @dialog = :rescued
+    }
+  }
 }
 
-// Takes a turn, by hand or from the plan, and tells her what she needs to know.
-pub fn App.perform(edit self, action: Action) {
-  // Her advice goes by what she knows now, and nothing else.
-  claim every drilling_advice(known) returned _ { known == Knowledge.of(@trek) }
-
+// Every turn goes through here, so that `u` and `q` know of it. It tells her nothing.
+pub fn App.take_turn(edit self, action: Action) -> Outcome {
   before = @trek.standing()
   outcome = @trek.act(action)
   @last_turn = if outcome == :rescued { :rescued } else { :taken(before) }
   @save_memory.note_turn(@trek)
-  @message.clear()
-  if outcome == :rescued {
-    @dialog = :rescued
-  } else if action == :drill and @needs_sunlight() {
-    @message = "Sample logged. Your suit is running low. Find sunlight!"
-  } else if action == :drill {
-    @message = "Sample logged. Find a view of Earth, and press t to bank it."
-  } else if @trek.site_here() is some(site) and @trek.samples[site] == :in_ground {
-    @message = "This is site {site + 1}. {drilling_advice(Knowledge.of(@trek))}"
-  } else if @needs_sunlight() {
-    @message = "Your suit is running low. Find sunlight!"
-  } else if @trek.count(:logged) > 0 and @trek.sees(:earth) {
-    @message = "Earth is in view. Press t to bank your samples and save."
-  }
-}
-
-fn drilling_advice(known: Knowledge) -> Str {
-  // She's told to drill only if that leaves her a sure way to sunlight.
-  claim if result == "Press d to drill." {
-    known.after(known.start, :act(:drill)) is some(end)
-      and shortcut.is_sure_from(known, end, :sun, end.worst)
-  }
-
-  if known.start.worst <= low_charge {
-    return "Your suit is running low, and drilling may leave it flat."
-  }
-
-  if shortcut.has_way_to_sunlight(known, known.project([:act(:drill)]).end()) {
-    "Press d to drill."
-  } else {
-    "After drilling you'd have no sure way to sunlight."
-  }
+  outcome
 }
 
 // Takes back her last turn, or says why it can't.
@@ -183,8 +160,6 @@ pub fn App.take_back(edit self) {
     }
   }
 }
-
-pub fn App.needs_sunlight(self) -> Bool { @trek.charge <= low_charge and not @trek.sees(:sun) }
 
 const different_save_warning =
   "Not sent: the file holds a different save. Press t again to replace it."

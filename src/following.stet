@@ -1,4 +1,5 @@
 // Carries out a plan, for as long as that's safe.
+import ./advice
 import ./app { App }
 import ./expedition { keeps_gains }
 import ./projection { Entry, Knowledge }
@@ -18,6 +19,9 @@ pub fn follow(edit app: App, save_file: Path) {
   claim app.trek.rescues == old app.trek.rescues
   claim keeps_gains(old app.trek, app.trek)
 
+  // Her advice goes by what she knows where she stops, and nothing else.
+  claim every advice.on_drilling(known) returned _ { known == Knowledge.of(app.trek) }
+
   app.close_plan()
   var draft = copy app.draft
   total = draft.entries.size
@@ -26,9 +30,10 @@ pub fn follow(edit app: App, save_file: Path) {
   (tried, ending) = carry_out(edit app, draft.entries, save_file)
   var report = "Followed {tried} of {total}. {ending.message}"
 
-  // A transmission's message has replaced the warning, before she could read it.
-  if draft.entries[..tried].last() == :transmit and app.needs_sunlight() {
-    report.add(" Suit running low!")
+  match draft.entries[..tried].last() {
+    some(:act(action)) => app.message = advice.after_turn(app.trek, action)
+    some(:transmit) => if advice.needs_sunlight(app.trek) { report.add(" Suit running low!") }
+    none => {}
   }
 
   app.message = if app.message.is_empty() { report } else { "{report}\n{app.message}" }
@@ -77,7 +82,7 @@ fn carry_out(edit app: App, entries: [Entry], save_file: Path) -> (Size, Ending)
           way.waypoints[1],
           app.trek.world.ground,
         )
-        app.perform(action) catch _ { panic("a plan has no action that's refused") }
+        _ = app.take_turn(action) catch _ { panic("a plan has no action that's refused") }
       }
       :transmit => {
         if not app.transmit(save_file) { return (i + 1, :not_sent) }

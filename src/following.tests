@@ -57,7 +57,7 @@ test "following is just like pressing the keys, keeps between the cases, and nev
       tried = entries.size - state.draft.entries.size
       for i, entry in entries[..tried] {
         match entry {
-          :act(action) => by_hand.act(action)
+          :act(action) => by_hand.act_by_hand(action)
           :transmit => _ = by_hand.transmit("./{game}-by-hand.save")
         }
 

@@ -208,7 +208,7 @@ test "when the time comes, the live map bears out the forecast map" {
   (body, mark) = each((Body.sun, "."), (:earth, "'"))
   var state = App { trek: Expedition.new(world.generate(3)) }
   foretold = press(edit state, forecast_keys(body, 50)).bare_ground(state.trek, state.trek.position)
-  for _ in 0..50 { state.act(:rest) }
+  for _ in 0..50 { state.act_by_hand(:rest) }
   live = press(edit state, "f").bare_ground(state.trek)
 
   expect foretold.count((_, square) => square.glyphs != "? ") > 200

@@ -130,7 +130,7 @@ fn can_reach_sunlight(trek: Expedition, first: [Action]) -> Bool {
 fn arrived_at(start: Expedition, edit search: Planner, site: Cell) -> App {
   var state = App { trek: start }
   route = search.route_to(site) else panic("there's no route")
-  for stop in route.stops[1..route.drilling_turn] { state.act(stop.action) }
+  for stop in route.stops[1..route.drilling_turn] { state.act_by_hand(stop.action) }
   state
 }
 
@@ -158,7 +158,7 @@ test "at any site and charge, she's told to drill exactly when she could then re
         expect drilled.trek.sees(:sun) and drilled.trek.count(:logged) == 1
       }
 
-      state.act(:rest)
+      state.act_by_hand(:rest)
     }
   }
 

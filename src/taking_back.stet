@@ -7,7 +7,7 @@ pub fn costs_nothing(edit app: App, action: Action) -> Bool {
   claim result
 
   before = copy app.trek
-  app.perform(action) catch _ { return true }
+  _ = app.take_turn(action) catch _ { return true }
   if app.trek.rescues != before.rescues { return true }
 
   mapped = copy app.trek.chart
@@ -24,12 +24,12 @@ pub fn can_be_taken_again(edit app: App, action: Action) -> Bool {
   claim result
 
   rescues = app.trek.rescues
-  app.perform(action) catch _ { return true }
+  _ = app.take_turn(action) catch _ { return true }
   if app.trek.rescues != rescues { return true }
 
   once = copy app.trek
   app.take_back()
-  app.perform(action) catch _ { return false }
+  _ = app.take_turn(action) catch _ { return false }
   app.trek == once
 }
 
@@ -38,7 +38,7 @@ pub fn rescue_stands(edit app: App, action: Action) -> Bool {
   claim result
 
   rescues = app.trek.rescues
-  app.perform(action) catch _ { return true }
+  _ = app.take_turn(action) catch _ { return true }
   if app.trek.rescues == rescues { return true }
 
   rescued = copy app.trek

@@ -75,9 +75,9 @@ fn show_trek(trek: Expedition, outlooks: Forecast, message: Str) {
 }
 
 fn handle_trek_keys(edit app: App, save_file: Path) {
-  if pressed_heading() is some(heading) { app.act(:walk(heading)) }
-  if ui.is_pressed(:char(' ')) { app.act(:rest) }
-  if ui.is_pressed(:char('d')) { app.act(:drill) }
+  if pressed_heading() is some(heading) { app.act_by_hand(:walk(heading)) }
+  if ui.is_pressed(:char(' ')) { app.act_by_hand(:rest) }
+  if ui.is_pressed(:char('d')) { app.act_by_hand(:drill) }
   if ui.is_pressed(:char('u')) { app.take_back() }
   if ui.is_pressed(:char('t')) { _ = app.transmit(save_file) }
   if ui.is_pressed(:char('f')) { app.open_forecast() }

@@ -1,3 +1,4 @@
+import ./app { App }
 import ./fixtures { after }
 
 test "at every charge, she's warned if she is low and in shadow, and advice to drill is safe" {
@@ -10,7 +11,7 @@ test "at every charge, she's warned if she is low and in shadow, and advice to d
         var state = App { trek: waiting }
         for action in [first, second] {
           turn = state.trek.turn
-          state.act(action)
+          state.act_by_hand(action)
           if state.trek.turn > turn { check_advice(state) }
         }
       }
