@@ -22,10 +22,10 @@ test "at every charge, she's warned if she is low and in shadow, and advice to d
 fn check_advice(state: App) {
   var trek = copy state.trek
   if trek.charge > 30 {
-    expect not state.message.contains("running low")
+    expect not state.message.text().contains("running low")
   } else if not trek.sees(:sun) {
-    expect state.message.contains("running low")
+    expect state.message.text().contains("running low")
   }
 
-  if state.message.contains("Press d") { expect trek.act(:drill) == :done }
+  if state.message.text().contains("Press d") { expect trek.act(:drill) == :done }
 }

@@ -2,6 +2,7 @@
 import io
 import ./advice
 import ./expedition { Expedition, Outcome, Standing }
+import ./message { Message }
 import ./movement { Action }
 import ./plan { Plan }
 import ./projection { Entry, Knowledge }
@@ -38,8 +39,7 @@ pub type LastTurn = not_yet | taken(Standing) | taken_back | rescued
 pub data App {
   trek: Expedition,
   save_memory: SaveMemory = SaveMemory.blank(),
-  // What came of the last key. After a plan is followed, it may have two lines.
-  message: Text = "",
+  message: Message = Message(),
   dialog: Dialog? = none,
   // This is none unless the forecast is open.
   query: Query? = none,
@@ -57,7 +57,7 @@ pub fn App.begin(seed: u32) -> App {
 pub fn App.resume(take saved: Expedition) -> App {
   App {
     save_memory: SaveMemory.of(saved),
-    message: "Resumed from your last transmission.",
+    message: Message("Resumed from your last transmission."),
     dialog: if saved.is_complete() { :complete } else { none },
     trek: saved,
   }
@@ -93,14 +93,14 @@ pub fn App.revise(edit self, revision: Revision) {
   @message.clear()
   known = Knowledge.of(@trek)
   match revision {
-    :add(entry) => @draft.add(known, entry) catch refusal { @message.add(refusal.message) }
+    :add(entry) => @draft.add(known, entry) catch refusal { @message = Message(refusal.message) }
     :remove_last => @draft.remove_last()
     :clear => @draft.clear()
     :seek(body) => shortcut.seek(edit @draft, known, body) catch impasse {
-      @message.add(shortcut.explain(impasse))
+      @message = Message(shortcut.explain(impasse))
     }
     :recharge => shortcut.recharge(edit @draft, known) catch impasse {
-      @message.add(shortcut.explain(impasse))
+      @message = Message(shortcut.explain(impasse))
     }
   }
 }
@@ -111,13 +111,13 @@ pub fn App.act_by_hand(edit self, action: Action) {
   claim every advice.on_drilling(known) returned _ { known == Knowledge.of(@trek) }
 
   outcome = @take_turn(action) catch refusal {
-    @message = refusal.message
+    @message = Message(refusal.message)
     return
   }
 
   @draft.clear()
   match outcome {
-    :done => @message = advice.after_turn(@trek, action)
+    :done => @message = Message(advice.after_turn(@trek, action))
     :rescued => {
       @message.clear()
       @dialog = :rescued
@@ -144,19 +144,20 @@ pub fn App.take_back(edit self) {
   }
 
   match @last_turn {
-    :not_yet => @message = "There's nothing to take back."
-    :taken_back => @message = "There's nothing to take back, since u goes back one turn only."
-    :rescued => @message = "A rescue can't be taken back."
+    :not_yet => @message = Message("There's nothing to take back.")
+    :taken_back =>
+      @message = Message("There's nothing to take back, since u goes back one turn only.")
+    :rescued => @message = Message("A rescue can't be taken back.")
     :taken(before) => {
       @trek.go_back(before) catch refusal {
-        @message = refusal.message
+        @message = Message(refusal.message)
         return
       }
 
       @save_memory.note_taking_back(@trek)
       @last_turn = :taken_back
       @draft.clear()
-      @message = "Took back the last turn."
+      @message = Message("Took back the last turn.")
     }
   }
 }
@@ -176,18 +177,20 @@ pub fn App.transmit(edit self, save_file: Path) -> Bool {
 
   claim @save_memory.warned_of is none
     or @save_memory.warned_of == old @save_memory.warned_of
-    or @message == different_save_warning
+    or @message == Message(different_save_warning)
 
   sent = radio.transmit(edit @trek, save_file, @save_memory) catch e {
     match e {
-      expedition.Refusal(refusal) => @message = refusal.message
-      io.Error(failure) => @message = "Not sent: {failure.reason} ({save_file.display()})."
+      expedition.Refusal(refusal) => @message = Message(refusal.message)
+      io.Error(failure) => {
+        @message = Message.from_text("Not sent: {failure.reason} ({save_file.display()}).")
+      }
       radio.SaveProblem(problem) => {
-        @message = "Not sent: {problem.message}."
+        @message = Message("Not sent: {problem.message}.")
         @save_memory.forget_warning()
       }
       radio.DifferentSave(found) => {
-        @message = different_save_warning
+        @message = Message(different_save_warning)
         @save_memory.note_warning(found.saved)
       }
     }
@@ -196,7 +199,8 @@ pub fn App.transmit(edit self, save_file: Path) -> Bool {
   }
 
   @save_memory = SaveMemory.of(@trek)
-  @message = "Earth copies: {sent.with_noun("new sample", "new samples")} banked. Game saved."
+  @message =
+    Message("Earth copies: {sent.with_noun("new sample", "new samples")} banked. Game saved.")
   if @trek.is_complete() { @dialog = :complete }
   true
 }

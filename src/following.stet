@@ -2,6 +2,7 @@
 import ./advice
 import ./app { App }
 import ./expedition { keeps_gains }
+import ./message { Message }
 import ./projection { Entry, Knowledge }
 
 // Why she stopped.
@@ -24,21 +25,29 @@ pub fn follow(edit app: App, save_file: Path) {
 
   app.close_plan()
   var draft = copy app.draft
-  total = draft.entries.size
-  if total == 0 { return app.message.add("The plan is empty.") }
-
-  (tried, ending) = carry_out(edit app, draft.entries, save_file)
-  var report = "Followed {tried} of {total}. {ending.message}"
-
-  match draft.entries[..tried].last() {
-    some(:act(action)) => app.message = advice.after_turn(app.trek, action)
-    some(:transmit) => if advice.needs_sunlight(app.trek) { report.add(" Suit running low!") }
-    none => {}
+  if draft.entries.is_empty() {
+    app.message = Message("The plan is empty.")
+    return
   }
 
-  app.message = if app.message.is_empty() { report } else { "{report}\n{app.message}" }
+  (tried, ending) = carry_out(edit app, draft.entries, save_file)
+  app.message = report(app, draft.entries, tried, ending)
   draft.remove_first(tried)
   app.draft = draft
+}
+
+// How far she got and why, and under that what the last entry's key would have told her.
+fn report(app: App, entries: [Entry], tried: Size, ending: Ending) -> Message {
+  summary = "Followed {tried} of {entries.size}. {ending.message}"
+  match entries[..tried].last() {
+    none => Message(summary)
+    some(:act(action)) => Message(summary, advice.after_turn(app.trek, action))
+    // A transmission has left its own message, which says nothing of her suit.
+    some(:transmit) => Message(
+      if advice.needs_sunlight(app.trek) { "{summary} Suit running low!" } else { summary },
+      app.message.text(),
+    )
+  }
 }
 
 // Returns how many entries she tried.

@@ -67,11 +67,11 @@ test "following is just like pressing the keys, keeps between the cases, and nev
       expect state.trek == by_hand.trek and state.save_memory == by_hand.save_memory
       expect radio.load("./{game}.save") == radio.load("./{game}-by-hand.save")
       expect state.draft.entries == entries[tried..] and state.trek.rescues == 0
-      expect state.message.starts_with("Followed {tried} of {entries.size}.")
-      expect state.message.lines().all(line => line.size <= 80)
-      if way.verdict() == :safe { expect not state.message.contains("flat") }
+      expect state.message.text().starts_with("Followed {tried} of {entries.size}.")
+      expect state.message.text().lines().all(line => line.size <= 80)
+      if way.verdict() == :safe { expect not state.message.text().contains("flat") }
       for ending in Ending.all {
-        if state.message.contains(ending.message) { seen.add(ending.name) }
+        if state.message.text().contains(ending.message) { seen.add(ending.name) }
       }
 
       if rng.below(2) == 0 { state.revise(:clear) }

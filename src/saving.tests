@@ -117,7 +117,8 @@ test "a warning outlasts a lost signal and a full disk, but not a change to the 
 
   expect press(edit state, "lt").contains("No signal")
   Fs.free_bytes = 0
-  expect press(edit state, "ht").contains("Not sent") and not state.message.contains("different")
+  expect press(edit state, "ht").contains("Not sent")
+    and not state.message.text().contains("different")
   Fs.free_bytes = 1_000_000
   expect press(edit state, "t").contains("Game saved")
 }
@@ -266,7 +267,7 @@ test "whatever happens to the file, t replaces a different save only after warni
     (answer, files) = (window.answer(), copy Fs.files)
     seen.add(answer)
     _ = state.transmit("save")
-    expect state.message.contains(answer.words)
+    expect state.message.text().contains(answer.words)
     if answer.words == "Game saved" {
       expect radio.load("save") == state.trek
     } else {

@@ -150,7 +150,7 @@ test "at any site and charge, she's told to drill exactly when she could then re
       }
 
       seen.add(advice)
-      expect state.message.ends_with(advice)
+      expect state.message.text().ends_with(advice)
       if advice == running_low { break }
       if advice == go_ahead {
         var drilled = copy state

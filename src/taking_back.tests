@@ -217,7 +217,7 @@ test "whatever she presses, it's as if the turns that she took back had never be
       expect state.trek.standing() == model.trek.standing()
       expect state.trek.rescues == model.trek.rescues and state.trek.chart.mapped_count() >= mapped
       expect state.has_unsaved_progress() == (model.trek.standing() != model.saved.standing())
-      if key == 'u' { seen.add(state.message) }
+      if key == 'u' { seen.add(state.message.text()) }
     }
   }
 

@@ -7,6 +7,7 @@ import ./expedition { Expedition, keeps_gains }
 import ./following
 import ./forecast { Forecast }
 import ./map_view
+import ./message { Message }
 import ./palette
 import ./plan { Plan }
 import ./projection { Knowledge }
@@ -48,7 +49,7 @@ pub fn show(edit app: App, save_file: Path) {
   if app.dialog is some(dialog) { dialogs.show(edit app, dialog, save_file) }
 }
 
-fn show_trek(trek: Expedition, outlooks: Forecast, message: Str) {
+fn show_trek(trek: Expedition, outlooks: Forecast, message: Message) {
   proved require outlooks == Forecast.new(trek.chart)
   claim before timeline.draw(_, given, cell, now, marked) {
     given == outlooks and cell == trek.position and now == trek.turn and marked is none
@@ -65,9 +66,8 @@ fn show_trek(trek: Expedition, outlooks: Forecast, message: Str) {
   )
 
   // A second line takes the place of the keys, so that nothing else moves.
-  (first_line, second_line) = message.cut('\n')
-  ui.label(first_line)
-  if second_line is some(line) { return ui.label(line) }
+  ui.label(message.first_line)
+  if not message.second_line.is_empty() { return ui.label(message.second_line) }
   ui.label(
     "arrows walk  space rest  d drill  t transmit  p plan  f forecast  ? help  q quit",
     style: palette.muted,
@@ -84,7 +84,7 @@ fn handle_trek_keys(edit app: App, save_file: Path) {
   if ui.is_pressed(:char('p')) { app.open_plan() }
 }
 
-fn show_plan(trek: Expedition, draft: Plan, body: Body, message: Str) {
+fn show_plan(trek: Expedition, draft: Plan, body: Body, message: Message) {
   // The map, the sidebar and the strips all tell of this plan.
   claim before map_view.draw_plan(_, _, _, shown, mapped) {
     shown == Knowledge.of(trek).project(draft.entries) and mapped == body
@@ -114,7 +114,7 @@ fn show_plan(trek: Expedition, draft: Plan, body: Body, message: Str) {
     height: :fixed(timeline.height),
     (edit frame) => timeline.draw(edit frame, known.outlooks, end.cell, end.turn, none),
   )
-  ui.label(message)
+  ui.label(message.first_line)
   ui.label(
     "s Sun  r radio  w wait  Backspace undo  c clear  e map  Enter follow  p back",
     style: palette.muted,
