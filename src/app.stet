@@ -31,6 +31,9 @@ pub fn Query.shift(edit self, turns: Int) {
 
 pub fn Query.switch_body(edit self) { @body = @body.other() }
 
+// Only one is open at a time. The plan's map shows the forecast for one body.
+pub type View = trek | forecast(Query) | plan(Body)
+
 pub type Revision = add(Entry) | remove_last | clear | seek(Body) | recharge
 
 // If her last turn can be taken back, this has how she stood just before it.
@@ -41,12 +44,9 @@ pub data App {
   save_memory: SaveMemory = SaveMemory.blank(),
   message: Message = Message(),
   dialog: Dialog? = none,
-  // This is none unless the forecast is open.
-  query: Query? = none,
+  view: View = :trek,
   // It starts from where she stands, so anything else that moves her or the clock discards it.
   draft: Plan = Plan.new(),
-  // Whose forecast the plan's map shows. This is none unless the plan is open.
-  plan_map: Body? = none,
   last_turn: LastTurn = :not_yet,
 }
 
@@ -70,19 +70,9 @@ pub fn App.is_save_gone(self, save_file: Path) -> Bool {
   @save_memory.own is some(saved) and not radio.holds(save_file, saved)
 }
 
-pub fn App.open_forecast(edit self) {
+pub fn App.open(edit self, view: View) {
   @message.clear()
-  @query = Query { cursor: @trek.position }
-}
-
-pub fn App.open_plan(edit self) {
-  @message.clear()
-  @plan_map = :sun
-}
-
-pub fn App.close_plan(edit self) {
-  @message.clear()
-  @plan_map = none
+  @view = view
 }
 
 // Changes the plan, or says why it can't be changed.

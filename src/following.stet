@@ -23,7 +23,7 @@ pub fn follow(edit app: App, save_file: Path) {
   // Her advice goes by what she knows where she stops, and nothing else.
   claim every advice.on_drilling(known) returned _ { known == Knowledge.of(app.trek) }
 
-  app.close_plan()
+  app.open(:trek)
   var draft = copy app.draft
   if draft.entries.is_empty() {
     app.message = Message("The plan is empty.")

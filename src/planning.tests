@@ -113,7 +113,7 @@ test "only a walk, a rest or a drilling that really happens discards the plan" {
   )
   var state = on_the_plain()
   _ = press(edit state, "{before}pjjp{keys}")
-  expect state.draft.entries.size == size and state.plan_map is none
+  expect state.draft.entries.size == size and state.view == :trek
 }
 
 test "s finds sunlight, and w waits there until her suit is full" {
@@ -225,7 +225,7 @@ test "she stops at the transmission that wins, and that Enter doesn't close the 
 
 test "an empty plan goes nowhere, and Enter follows a plan only while it's open" {
   var state = on_the_plain()
-  expect press(edit state, "p\r").contains("The plan is empty.") and state.plan_map is none
+  expect press(edit state, "p\r").contains("The plan is empty.") and state.view == :trek
   _ = press(edit state, "pkkp\r")
   expect state.trek.turn == 0 and state.draft.entries.size == 2
 }

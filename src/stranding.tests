@@ -168,7 +168,7 @@ test "at any site and charge, she's told to drill exactly when she could then re
 test "whatever she drafts, a safe plan has the warning exactly when it would strand her" {
   set_time_limit(120s)
   seed = each(1, 2, 3)
-  var state = App { trek: Expedition.new(world.generate(u32(seed))), plan_map: :sun }
+  var state = App { trek: Expedition.new(world.generate(u32(seed))), view: :plan(:sun) }
   var rng = random.new(seed), seen = Set<(Bool, Bool)>()
   for _ in 0..12 {
     // She wanders off in two directions, and lingers until the plan isn't safe, or is long.

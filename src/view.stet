@@ -25,23 +25,27 @@ pub fn show(edit app: App, save_file: Path) {
 
   // The forecast's map and sidebar are given the question that she asked.
   claim before map_view.draw_forecast(_, trek, _, asked) {
-    trek == old app.trek and asked == old app.query
+    trek == old app.trek and old app.view == :forecast(asked)
   }
 
   claim before sidebar.show_forecast(trek, _, asked) {
-    trek == old app.trek and asked == old app.query
+    trek == old app.trek and old app.view == :forecast(asked)
   }
 
   outlooks = Forecast.new(app.trek.chart)
-  if app.query is some(query) {
-    show_forecast(app.trek, outlooks, query)
-    handle_forecast_keys(edit app)
-  } else if app.plan_map is some(body) {
-    show_plan(app.trek, app.draft, body, app.message)
-    handle_plan_keys(edit app, body, save_file)
-  } else {
-    show_trek(app.trek, outlooks, app.message)
-    handle_trek_keys(edit app, save_file)
+  match app.view {
+    :trek => {
+      show_trek(app.trek, outlooks, app.message)
+      handle_trek_keys(edit app, save_file)
+    }
+    :forecast(query) => {
+      show_forecast(app.trek, outlooks, query)
+      handle_forecast_keys(edit app)
+    }
+    :plan(body) => {
+      show_plan(app.trek, app.draft, body, app.message)
+      handle_plan_keys(edit app, body, save_file)
+    }
   }
 
   if ui.is_pressed(:char('?')) { app.dialog = :briefing }
@@ -80,8 +84,8 @@ fn handle_trek_keys(edit app: App, save_file: Path) {
   if ui.is_pressed(:char('d')) { app.act_by_hand(:drill) }
   if ui.is_pressed(:char('u')) { app.take_back() }
   if ui.is_pressed(:char('t')) { _ = app.transmit(save_file) }
-  if ui.is_pressed(:char('f')) { app.open_forecast() }
-  if ui.is_pressed(:char('p')) { app.open_plan() }
+  if ui.is_pressed(:char('f')) { app.open(:forecast(Query { cursor: app.trek.position })) }
+  if ui.is_pressed(:char('p')) { app.open(:plan(:sun)) }
 }
 
 fn show_plan(trek: Expedition, draft: Plan, body: Body, message: Message) {
@@ -131,8 +135,8 @@ fn handle_plan_keys(edit app: App, body: Body, save_file: Path) {
   if ui.is_pressed(:char('s')) { app.revise(:seek(:sun)) }
   if ui.is_pressed(:char('r')) { app.revise(:seek(:earth)) }
   if ui.is_pressed(:char('w')) { app.revise(:recharge) }
-  if ui.is_pressed(:char('e')) { app.plan_map = body.other() }
-  if ui.is_pressed(:char('p')) or ui.is_pressed(:escape) { app.close_plan() }
+  if ui.is_pressed(:char('e')) { app.view = :plan(body.other()) }
+  if ui.is_pressed(:char('p')) or ui.is_pressed(:escape) { app.open(:trek) }
   if ui.is_pressed(:enter) { following.follow(edit app, save_file) }
 }
 
@@ -165,14 +169,14 @@ fn show_forecast(trek: Expedition, outlooks: Forecast, query: Query) {
 }
 
 fn handle_forecast_keys(edit app: App) {
-  edit query = app.query else return
+  :forecast(query) = edit app.view else return
   if pressed_heading() is some(heading) { query.move(heading) }
   if ui.is_pressed(:char(',')) { query.shift(-1) }
   if ui.is_pressed(:char('.')) { query.shift(1) }
   if ui.is_pressed(:char('<')) { query.shift(-turns_per_day) }
   if ui.is_pressed(:char('>')) { query.shift(turns_per_day) }
   if ui.is_pressed(:char('e')) { query.switch_body() }
-  if ui.is_pressed(:char('f')) or ui.is_pressed(:escape) { app.query = none }
+  if ui.is_pressed(:char('f')) or ui.is_pressed(:escape) { app.open(:trek) }
 }
 
 table heading_keys(heading: Heading) -> (Key, Char) {

@@ -205,9 +205,7 @@ test "any keys can be pressed on a screen of any size" (choices: List<u8>, width
     key = Char(every_key[choice % every_key.size])
     screen = press(edit state, "{key}", (width, height % 64))
     if width >= 30 and height % 64 >= 8 and state.dialog is none {
-      expect screen.contains(
-        if state.query is none and state.plan_map is none { "@@" } else { "[]" }
-      )
+      expect screen.contains(if state.view == :trek { "@@" } else { "[]" })
     }
   }
 }
