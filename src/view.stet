@@ -1,7 +1,7 @@
 // What the screen shows, and what each key does.
 import extra/term_ui as ui
-import extra/tui { Key }
-import ./app { App, Query }
+import extra/tui { Frame, Key }
+import ./app { App, Query, View }
 import ./dialogs
 import ./expedition { Expedition, keeps_gains }
 import ./following
@@ -34,18 +34,16 @@ pub fn show(edit app: App, save_file: Path) {
 
   outlooks = Forecast.new(app.trek.chart)
   match app.view {
-    :trek => {
-      show_trek(app.trek, outlooks, app.message)
-      handle_trek_keys(edit app, save_file)
-    }
-    :forecast(query) => {
-      show_forecast(app.trek, outlooks, query)
-      handle_forecast_keys(edit app)
-    }
-    :plan(body) => {
-      show_plan(app.trek, app.draft, body, app.message)
-      handle_plan_keys(edit app, body, save_file)
-    }
+    :trek => show_trek(app.trek, outlooks)
+    :forecast(query) => show_forecast(app.trek, outlooks, query)
+    :plan(body) => show_plan(app.trek, app.draft, body)
+  }
+
+  show_message_and_hints(app.message, app.view)
+  match app.view {
+    :trek => handle_trek_keys(edit app, save_file)
+    :forecast(_) => handle_forecast_keys(edit app)
+    :plan(body) => handle_plan_keys(edit app, body, save_file)
   }
 
   if ui.is_pressed(:char('?')) { app.dialog = :briefing }
@@ -53,28 +51,42 @@ pub fn show(edit app: App, save_file: Path) {
   if app.dialog is some(dialog) { dialogs.show(edit app, dialog, save_file) }
 }
 
-fn show_trek(trek: Expedition, outlooks: Forecast, message: Message) {
+// Every view has a map, a sidebar beside it, and the strips under both.
+fn lay_out(draw_map: fn(edit Frame), show_sidebar: fn(), draw_strips: fn(edit Frame)) {
+  ui.row(height: :fill, gap: 1, () => {
+    ui.canvas(draw: draw_map)
+    ui.column(width: :fixed(sidebar_width), show_sidebar)
+  })
+
+  ui.canvas(height: :fixed(timeline.height), draw_strips)
+}
+
+// A message's second line takes the place of the hints, so that nothing else moves.
+fn show_message_and_hints(message: Message, view: View) {
+  ui.label(message.first_line)
+  if message.second_line.is_empty() {
+    ui.label(key_hints(view), style: palette.muted)
+  } else {
+    ui.label(message.second_line)
+  }
+}
+
+table key_hints(view: View) -> Str {
+  :trek        => "arrows walk  space rest  d drill  t transmit  p plan  f forecast  ? help  q quit"
+  :forecast(_) => "arrows look  , . a turn  < > a day  e Sun or Earth  f back"
+  :plan(_)     => "s Sun  r radio  w wait  Backspace undo  c clear  e map  Enter follow  p back"
+}
+
+fn show_trek(trek: Expedition, outlooks: Forecast) {
   proved require outlooks == Forecast.new(trek.chart)
   claim before timeline.draw(_, given, cell, now, marked) {
     given == outlooks and cell == trek.position and now == trek.turn and marked is none
   }
 
-  ui.row(height: :fill, gap: 1, () => {
-    ui.canvas((edit frame) => map_view.draw_live(edit frame, trek))
-    ui.column(width: :fixed(sidebar_width), () => sidebar.show(trek, outlooks))
-  })
-
-  ui.canvas(
-    height: :fixed(timeline.height),
+  lay_out(
+    (edit frame) => map_view.draw_live(edit frame, trek),
+    () => sidebar.show(trek, outlooks),
     (edit frame) => timeline.draw(edit frame, outlooks, trek.position, trek.turn, none),
-  )
-
-  // A second line takes the place of the keys, so that nothing else moves.
-  ui.label(message.first_line)
-  if not message.second_line.is_empty() { return ui.label(message.second_line) }
-  ui.label(
-    "arrows walk  space rest  d drill  t transmit  p plan  f forecast  ? help  q quit",
-    style: palette.muted,
   )
 }
 
@@ -88,7 +100,7 @@ fn handle_trek_keys(edit app: App, save_file: Path) {
   if ui.is_pressed(:char('p')) { app.open(:plan(:sun)) }
 }
 
-fn show_plan(trek: Expedition, draft: Plan, body: Body, message: Message) {
+fn show_plan(trek: Expedition, draft: Plan, body: Body) {
   // The map, the sidebar and the strips all tell of this plan.
   claim before map_view.draw_plan(_, _, _, shown, mapped) {
     shown == Knowledge.of(trek).project(draft.entries) and mapped == body
@@ -109,19 +121,10 @@ fn show_plan(trek: Expedition, draft: Plan, body: Body, message: Message) {
   known = Knowledge.of(trek)
   way = known.project(draft.entries)
   end = way.end()
-  ui.row(height: :fill, gap: 1, () => {
-    ui.canvas((edit frame) => map_view.draw_plan(edit frame, trek, known.outlooks, way, body))
-    ui.column(width: :fixed(sidebar_width), () => sidebar.show_plan(known, way, body))
-  })
-
-  ui.canvas(
-    height: :fixed(timeline.height),
+  lay_out(
+    (edit frame) => map_view.draw_plan(edit frame, trek, known.outlooks, way, body),
+    () => sidebar.show_plan(known, way, body),
     (edit frame) => timeline.draw(edit frame, known.outlooks, end.cell, end.turn, none),
-  )
-  ui.label(message.first_line)
-  ui.label(
-    "s Sun  r radio  w wait  Backspace undo  c clear  e map  Enter follow  p back",
-    style: palette.muted,
   )
 }
 
@@ -155,17 +158,11 @@ fn show_forecast(trek: Expedition, outlooks: Forecast, query: Query) {
   }
 
   turn = trek.turn + query.turns_ahead
-  ui.row(height: :fill, gap: 1, () => {
-    ui.canvas((edit frame) => map_view.draw_forecast(edit frame, trek, outlooks, query))
-    ui.column(width: :fixed(sidebar_width), () => sidebar.show_forecast(trek, outlooks, query))
-  })
-
-  ui.canvas(
-    height: :fixed(timeline.height),
+  lay_out(
+    (edit frame) => map_view.draw_forecast(edit frame, trek, outlooks, query),
+    () => sidebar.show_forecast(trek, outlooks, query),
     (edit frame) => timeline.draw(edit frame, outlooks, query.cursor, trek.turn, turn),
   )
-  ui.label("")
-  ui.label("arrows look  , . a turn  < > a day  e Sun or Earth  f back", style: palette.muted)
 }
 
 fn handle_forecast_keys(edit app: App) {
