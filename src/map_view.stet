@@ -1,11 +1,10 @@
 // Draws the ground from above. A cell is two characters wide, so that it looks square.
 import extra/tui { Frame }
 import ./app { Query }
-import ./chart { Chart }
 import ./expedition { Expedition }
-import ./forecast { Forecast, Outlook }
+import ./forecast { Outlook }
 import ./palette { Tile }
-import ./projection { Projection }
+import ./projection { Knowledge, Projection }
 import ./sky { Body, Turn }
 import ./terrain { Cell, cell_at, columns, rows }
 
@@ -66,53 +65,38 @@ spec fn live_glyphs(trek: Expedition, cell: Cell) -> Str {
   }
 }
 
-pub fn draw_forecast(edit frame: Frame, trek: Expedition, outlooks: Forecast, query: Query) {
-  proved require outlooks == Forecast.new(trek.chart)
-
+pub fn draw_forecast(edit frame: Frame, trek: Expedition, known: Knowledge, query: Query) {
   // Each cell has its own forecast, for the body and the turn that she asked about.
   claim before Window.put_ground(_, _, cell, tile) {
     asked = query.body.direction(trek.turn + query.turns_ahead)
-    tile.glyphs == forecast_glyphs(query.body, outlooks.outlook(cell, asked))
+    tile.glyphs == forecast_glyphs(query.body, known.outlooks.outlook(cell, asked))
   }
 
   turn = trek.turn + query.turns_ahead
-  draw(
-    edit frame,
-    trek,
-    query.cursor,
-    [],
-    cell => forecast_tile(trek.chart, outlooks, query.body, cell, turn),
-  )
+  draw(edit frame, trek, query.cursor, [], cell => forecast_tile(known, query.body, cell, turn))
 }
 
 pub fn draw_plan(
   edit frame: Frame,
   trek: Expedition,
-  outlooks: Forecast,
+  known: Knowledge,
   way: Projection,
   body: Body,
 ) {
-  proved require outlooks == Forecast.new(trek.chart)
-
   // Each cell has its own forecast, for the plan's last turn.
   claim before Window.put_ground(_, _, cell, tile) {
-    tile.glyphs == forecast_glyphs(body, outlooks.outlook(cell, body.direction(way.end().turn)))
+    at_end = body.direction(way.end().turn)
+    tile.glyphs == forecast_glyphs(body, known.outlooks.outlook(cell, at_end))
   }
 
   end = way.end()
   route = way.waypoints.map(point => point.cell)
-  draw(
-    edit frame,
-    trek,
-    end.cell,
-    route,
-    cell => forecast_tile(trek.chart, outlooks, body, cell, end.turn),
-  )
+  draw(edit frame, trek, end.cell, route, cell => forecast_tile(known, body, cell, end.turn))
 }
 
-fn forecast_tile(map: Chart, outlooks: Forecast, body: Body, cell: Cell, turn: Turn) -> Tile {
-  outlook = outlooks.outlook(cell, body.direction(turn)) else return palette.unmapped
-  height = map.at(cell) else return palette.unmapped
+fn forecast_tile(known: Knowledge, body: Body, cell: Cell, turn: Turn) -> Tile {
+  outlook = known.outlook(body, cell, turn) else return palette.unmapped
+  height = known.chart.at(cell) else return palette.unmapped
   palette.forecast_ground(body, outlook, height)
 }
 

@@ -1,5 +1,5 @@
-// What a plan would do to her suit. It's worked out from her `Knowledge` alone, so it can't give
-// away ground that she hasn't mapped.
+// What she knows, and what a plan would do to her suit. That's worked out from her `Knowledge`
+// alone, so it can't give away ground that she hasn't mapped.
 import ./chart { Chart }
 import ./expedition { Expedition }
 import ./forecast { Forecast, Outlook }
@@ -14,7 +14,7 @@ pub type Entry = act(Action) | transmit
 // Where and when she would be, and her charge if every uncertain turn were shadow, or sunlight.
 pub data Waypoint { cell: Cell, turn: Turn, worst: Charge, best: Charge }
 
-// All that a plan may be made from. The true ground isn't here.
+// All that a forecast, a price, a plan or a warning may be made from. The true ground isn't here.
 pub type Knowledge {
   pub readonly chart: Chart,
   pub readonly outlooks: Forecast,

@@ -3,7 +3,7 @@ import extra/term_ui as ui
 import extra/tui { Run, Style }
 import ./app { Query }
 import ./expedition { Expedition }
-import ./forecast { Forecast, Outlook }
+import ./forecast { Outlook }
 import ./legend
 import ./palette
 import ./plan
@@ -16,9 +16,7 @@ import ./terrain { Cell, Heading }
 
 const gauge_width = 12
 
-pub fn show(trek: Expedition, outlooks: Forecast) {
-  proved require outlooks == Forecast.new(trek.chart)
-
+pub fn show_trek(trek: Expedition, known: Knowledge) {
   // "In view" and "hidden" are true of where she stands now.
   claim before show_body(body, turn, outlook) {
     turn == trek.turn and outlook == if trek.sees(body) { Outlook.clear } else { Outlook.blocked }
@@ -31,7 +29,7 @@ pub fn show(trek: Expedition, outlooks: Forecast) {
   show_charge(trek)
   ui.styled_text(
     [Run { text: "Step ", style: palette.muted }]
-      + Heading.all.map(heading => step_cost(trek, outlooks, heading))
+      + Heading.all.map(heading => step_cost(known, heading))
   )
   for body in Body.all {
     show_body(body, trek.turn, if trek.sees(body) { :clear } else { :blocked })
@@ -42,13 +40,11 @@ pub fn show(trek: Expedition, outlooks: Forecast) {
   legend.show_live()
 }
 
-pub fn show_forecast(trek: Expedition, outlooks: Forecast, query: Query) {
-  proved require outlooks == Forecast.new(trek.chart)
-
+pub fn show_forecast(trek: Expedition, known: Knowledge, query: Query) {
   // Each verdict is for the cell and the turn that she asked about.
   claim before show_body(body, asked, outlook) {
     asked == trek.turn + query.turns_ahead
-      and outlook == outlooks.outlook(query.cursor, body.direction(asked))
+      and outlook == known.outlooks.outlook(query.cursor, body.direction(asked))
   }
 
   turn = trek.turn + query.turns_ahead
@@ -56,10 +52,10 @@ pub fn show_forecast(trek: Expedition, outlooks: Forecast, query: Query) {
   ui.label("{query.body.title} forecast +{lead}", style: palette.body(query.body))
   ui.label(clock(turn))
   steps = (query.cursor.x - trek.position.x).abs() + (query.cursor.y - trek.position.y).abs()
-  height = if trek.chart.at(query.cursor) is some(meters) { "{meters} m" } else { "unmapped" }
+  height = if known.chart.at(query.cursor) is some(meters) { "{meters} m" } else { "unmapped" }
   ui.label("{steps.with_noun("step", "steps")} away, {height}")
   for body in Body.all {
-    show_body(body, turn, outlooks.outlook(query.cursor, body.direction(turn)))
+    show_body(body, turn, known.outlook(body, query.cursor, turn))
   }
 
   show_sites(trek)
@@ -127,9 +123,9 @@ fn show_charge(trek: Expedition) {
 
 // What a step would do to her charge. "!!" marks one that would leave her suit flat, and "?" a
 // price that's the worst case. A step that has no price is left blank.
-fn step_cost(trek: Expedition, outlooks: Forecast, heading: Heading) -> Run {
-  (figure, style) = match step_price.estimate(trek, outlooks, heading) {
-    some(price) => price_figure(price, trek.charge)
+fn step_cost(known: Knowledge, heading: Heading) -> Run {
+  (figure, style) = match step_price.estimate(known, heading) {
+    some(price) => price_figure(price, known.start.worst)
     none => ("  ", palette.muted)
   }
 
@@ -157,8 +153,8 @@ table arrow_for(heading: Heading) -> Str {
 fn show_body(body: Body, turn: Turn, outlook: Outlook?) {
   angles = body.angles(turn)
   place = "{compass_point(angles.bearing).pad_end(2)} {angles.elevation.to_fixed(1)}°"
-  verdict = if outlook is some(known) {
-    Run { text: outlook_words(known), style: palette.strip(body, known).style }
+  verdict = if outlook is some(shown) {
+    Run { text: outlook_words(shown), style: palette.strip(body, shown).style }
   } else {
     Run { text: "" }
   }

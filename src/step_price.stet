@@ -1,7 +1,8 @@
 // What a step would do to her charge. That depends on the next turn's light, so it's a forecast.
 import ./expedition { Expedition }
-import ./forecast { Forecast }
+import ./forecast
 import ./movement
+import ./projection { Knowledge }
 import ./sky { Body }
 import ./suit { Charge }
 import ./terrain { Heading, Terrain }
@@ -10,13 +11,9 @@ import ./terrain { Heading, Terrain }
 pub data Price { charge: Charge, is_certain: Bool }
 
 // Returns none at the edge of the survey area, or of her map.
-pub fn estimate(trek: Expedition, outlooks: Forecast, heading: Heading) -> Price? {
-  next = try trek.position.neighbor(heading)
-  effort = suit.walking_effort(try trek.chart.at(trek.position), try trek.chart.at(next))
-  outlook = try outlooks.outlook(next, Body.sun.direction(trek.turn + 1))
-  least = suit.after_turn(trek.charge, effort, outlook == :clear)
-  most = suit.after_turn(trek.charge, effort, outlook != :blocked)
-  Price { charge: least, is_certain: least == most }
+pub fn estimate(known: Knowledge, heading: Heading) -> Price? {
+  next = try known.after(known.start, :act(:walk(heading)))
+  Price { charge: next.worst, is_certain: next.worst == next.best }
 }
 
 // Whatever the unmapped ground turns out to be, a step costs no more than its price, and a price
@@ -24,7 +21,7 @@ pub fn estimate(trek: Expedition, outlooks: Forecast, heading: Heading) -> Price
 pub proof fn never_lies(trek: Expedition, heading: Heading, ground: Terrain) {
   require trek.chart.fits(ground)
 
-  claim if estimate(trek, Forecast.new(trek.chart), heading) returns some(price) {
+  claim if estimate(Knowledge.of(trek), heading) returns some(price) {
     movement.prospect(ground, trek.position, trek.charge, trek.turn, :walk(heading)) is some(next)
       and next.charge >= price.charge
       and (next.charge == price.charge or not price.is_certain)

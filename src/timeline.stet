@@ -1,7 +1,7 @@
 // The forecast for one cell, as a strip for the Sun and one for Earth, with a column for each turn.
 import extra/tui { Frame, Style }
-import ./forecast { Forecast }
 import ./palette
+import ./projection { Knowledge }
 import ./sky { Body, Turn, turns_per_day }
 import ./terrain { Cell }
 
@@ -10,14 +10,14 @@ pub const height = 3
 const label_width = 6
 
 // The strips begin with the turn after `now`, and scroll if need be to show the `marked` one.
-pub fn draw(edit frame: Frame, outlooks: Forecast, cell: Cell, now: Turn, marked: Turn?) {
+pub fn draw(edit frame: Frame, known: Knowledge, cell: Cell, now: Turn, marked: Turn?) {
   claim before draw_strip(_, source, place, _, start) {
-    source == outlooks and place == cell and (start == now + 1 or marked is not none)
+    source == known and place == cell and (start == now + 1 or marked is not none)
   }
 
   width = frame.columns - label_width
   first = if marked is some(turn) { max(now + 1, turn - width * 3 / 4) } else { now + 1 }
-  for body in Body.all { draw_strip(edit frame, outlooks, cell, body, first) }
+  for body in Body.all { draw_strip(edit frame, known, cell, body, first) }
 
   frame.put(0, 2, "Day", palette.muted)
   for turn in first.round_up(turns_per_day)..first + width by turns_per_day {
@@ -34,11 +34,11 @@ pub fn draw(edit frame: Frame, outlooks: Forecast, cell: Cell, now: Turn, marked
   }
 }
 
-fn draw_strip(edit frame: Frame, outlooks: Forecast, cell: Cell, body: Body, first: Turn) {
+fn draw_strip(edit frame: Frame, known: Knowledge, cell: Cell, body: Body, first: Turn) {
   // Each column has the forecast for its own turn.
   claim before Frame.put(_, column, _, text, _) {
     if column >= label_width {
-      match outlooks.outlook(cell, body.direction(first + column - label_width)) {
+      match known.outlooks.outlook(cell, body.direction(first + column - label_width)) {
         some(:clear) => text == "▆"
         some(:blocked) => text == "_"
         some(:uncertain) => text == "?"
@@ -50,7 +50,7 @@ fn draw_strip(edit frame: Frame, outlooks: Forecast, cell: Cell, body: Body, fir
   row = Int(body)
   frame.put(0, row, body.title, palette.muted)
   for offset in 0..frame.columns - label_width {
-    outlook = outlooks.outlook(cell, body.direction(first + offset)) else return frame.put(
+    outlook = known.outlook(body, cell, first + offset) else return frame.put(
       label_width,
       row,
       "No forecast: this ground isn't mapped.",

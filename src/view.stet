@@ -5,7 +5,6 @@ import ./app { App, Query, View }
 import ./dialogs
 import ./expedition { Expedition, keeps_gains }
 import ./following
-import ./forecast { Forecast }
 import ./map_view
 import ./message { Message }
 import ./palette
@@ -23,19 +22,18 @@ pub fn show(edit app: App, save_file: Path) {
   // No key changes the world, takes back a banked sample or erases part of her map.
   claim keeps_gains(old app.trek, app.trek)
 
-  // The forecast's map and sidebar are given the question that she asked.
-  claim before map_view.draw_forecast(_, trek, _, asked) {
-    trek == old app.trek and old app.view == :forecast(asked)
+  // The forecast's map and sidebar are given what she knows, and the question that she asked.
+  claim before map_view.draw_forecast(_, trek, known, asked) {
+    trek == old app.trek and known == Knowledge.of(trek) and old app.view == :forecast(asked)
   }
 
-  claim before sidebar.show_forecast(trek, _, asked) {
-    trek == old app.trek and old app.view == :forecast(asked)
+  claim before sidebar.show_forecast(trek, known, asked) {
+    trek == old app.trek and known == Knowledge.of(trek) and old app.view == :forecast(asked)
   }
 
-  outlooks = Forecast.new(app.trek.chart)
   match app.view {
-    :trek => show_trek(app.trek, outlooks)
-    :forecast(query) => show_forecast(app.trek, outlooks, query)
+    :trek => show_trek(app.trek)
+    :forecast(query) => show_forecast(app.trek, query)
     :plan(body) => show_plan(app.trek, app.draft, body)
   }
 
@@ -77,16 +75,18 @@ table key_hints(view: View) -> Str {
   :plan(_)     => "s Sun  r radio  w wait  Backspace undo  c clear  e map  Enter follow  p back"
 }
 
-fn show_trek(trek: Expedition, outlooks: Forecast) {
-  proved require outlooks == Forecast.new(trek.chart)
+fn show_trek(trek: Expedition) {
+  // The prices and the strips go by what she knows, and are for where she stands now.
+  claim before sidebar.show_trek(shown, source) { shown == trek and source == Knowledge.of(trek) }
   claim before timeline.draw(_, given, cell, now, marked) {
-    given == outlooks and cell == trek.position and now == trek.turn and marked is none
+    given == Knowledge.of(trek) and cell == trek.position and now == trek.turn and marked is none
   }
 
+  known = Knowledge.of(trek)
   lay_out(
     (edit frame) => map_view.draw_live(edit frame, trek),
-    () => sidebar.show(trek, outlooks),
-    (edit frame) => timeline.draw(edit frame, outlooks, trek.position, trek.turn, none),
+    () => sidebar.show_trek(trek, known),
+    (edit frame) => timeline.draw(edit frame, known, trek.position, trek.turn, none),
   )
 }
 
@@ -102,8 +102,8 @@ fn handle_trek_keys(edit app: App, save_file: Path) {
 
 fn show_plan(trek: Expedition, draft: Plan, body: Body) {
   // The map, the sidebar and the strips all tell of this plan.
-  claim before map_view.draw_plan(_, _, _, shown, mapped) {
-    shown == Knowledge.of(trek).project(draft.entries) and mapped == body
+  claim before map_view.draw_plan(_, _, source, shown, mapped) {
+    source == Knowledge.of(trek) and shown == source.project(draft.entries) and mapped == body
   }
 
   claim before sidebar.show_plan(source, shown, _) {
@@ -112,7 +112,7 @@ fn show_plan(trek: Expedition, draft: Plan, body: Body) {
 
   claim before timeline.draw(_, given, cell, now, marked) {
     last_point = Knowledge.of(trek).project(draft.entries).end()
-    given == Forecast.new(trek.chart)
+    given == Knowledge.of(trek)
       and cell == last_point.cell
       and now == last_point.turn
       and marked is none
@@ -122,9 +122,9 @@ fn show_plan(trek: Expedition, draft: Plan, body: Body) {
   way = known.project(draft.entries)
   end = way.end()
   lay_out(
-    (edit frame) => map_view.draw_plan(edit frame, trek, known.outlooks, way, body),
+    (edit frame) => map_view.draw_plan(edit frame, trek, known, way, body),
     () => sidebar.show_plan(known, way, body),
-    (edit frame) => timeline.draw(edit frame, known.outlooks, end.cell, end.turn, none),
+    (edit frame) => timeline.draw(edit frame, known, end.cell, end.turn, none),
   )
 }
 
@@ -148,20 +148,20 @@ fn is_backspace_pressed() -> Bool {
   ui.is_pressed(:backspace) or ui.is_pressed(:char('h'), mods: :ctrl)
 }
 
-fn show_forecast(trek: Expedition, outlooks: Forecast, query: Query) {
-  proved require outlooks == Forecast.new(trek.chart)
+fn show_forecast(trek: Expedition, query: Query) {
   claim before timeline.draw(_, given, cell, now, marked) {
-    given == outlooks
+    given == Knowledge.of(trek)
       and cell == query.cursor
       and now == trek.turn
       and marked == trek.turn + query.turns_ahead
   }
 
+  known = Knowledge.of(trek)
   turn = trek.turn + query.turns_ahead
   lay_out(
-    (edit frame) => map_view.draw_forecast(edit frame, trek, outlooks, query),
-    () => sidebar.show_forecast(trek, outlooks, query),
-    (edit frame) => timeline.draw(edit frame, outlooks, query.cursor, trek.turn, turn),
+    (edit frame) => map_view.draw_forecast(edit frame, trek, known, query),
+    () => sidebar.show_forecast(trek, known, query),
+    (edit frame) => timeline.draw(edit frame, known, query.cursor, trek.turn, turn),
   )
 }
 
