@@ -1,7 +1,7 @@
 // A small world whose light is easy to work out by hand.
 import ./expedition { Expedition }
 import ./movement { Action }
-import ./terrain { Cell, Terrain }
+import ./terrain { Cell, Column, Row, Terrain, cells }
 import ./world { Site, World }
 
 pub const lander = Cell { x: 30, y: 20 }
@@ -19,7 +19,18 @@ pub fn plain_with_pit() -> World {
   World { seed: 0, ground, lander, sites }
 }
 
-// An expedition on that plain, after these actions.
+// That plain with hills that shade it, in a column of cells and perhaps a row. From the lander she
+// maps as far as column 48 and row 2.
+pub fn plain_with_hills(column: Column, row: Row? = none) -> World {
+  var place = plain_with_pit()
+  for cell in cells {
+    if cell.x == column or cell.y == row { place.ground.set(cell, 2000) }
+  }
+
+  place
+}
+
+// An expedition on the plain, after these actions.
 pub fn after(actions: [Action]) -> Expedition {
   var trek = Expedition.new(plain_with_pit())
   for action in actions {

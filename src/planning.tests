@@ -1,48 +1,18 @@
 // Plans as a player meets them: by keys, on a screen of 80 by 24.
 import system { FakeDisk, FakeLog }
-import extra/term_ui as ui
 import ./app { App }
-import ./expedition { Expedition }
-import ./fixtures { plain_with_pit }
+import ./fixtures { plain_with_hills, plain_with_pit }
+import ./player { landed, landed_on, lists, on_the_plain, press, shows }
 import ./projection { Knowledge }
 import ./radio
 import ./sky { Body }
 import ./terrain { Cell }
-import ./view
 
 with Fs, Disk, FileInfo, FileControl = FakeDisk.new(), Log = FakeLog.new()
 
 const escape = "\x1b"
 const backspace = "\x7f"
 const ctrl_h = "\x08"
-
-// Types the keys, and returns the text on the screen.
-fn press(edit state: App, keys: Str) -> Text {
-  var session = ui.Session.new((80, 24))
-  session.send_keys(keys, uses_alt: false)
-  session
-    .render((edit provider) => with ui.View = edit provider { view.show(edit state, "save") })
-    .text()
-}
-
-// Whether each phrase is a whole line of the sidebar.
-fn lists(screen: Str, phrases: [Str]) -> Bool {
-  beside_map = screen.lines().map(
-    line => line.char_list()
-      .last_items(max(line.char_count() - 55, 0))
-      .map(char => "{char}")
-      .join("")
-  )
-  phrases.all(phrase => beside_map.has(phrase))
-}
-
-fn landed(seed: u32) -> App {
-  var state = App.begin(seed)
-  _ = press(edit state, "\r")
-  state
-}
-
-fn on_the_plain() -> App { App { trek: Expedition.new(plain_with_pit()) } }
 
 // How far east and south of `origin` the plan ends.
 fn offset(state: App, origin: Cell) -> (Int, Int) {
@@ -59,7 +29,7 @@ test "a plan shows the range of her charge, and drafting it changes nothing in t
   screen = press(edit state, "l")
   expect screen.contains("That ground is unmapped.") and lists(screen, ["Plan: 14 turns"])
   expect press(edit state, "p").contains("Day 1, 00:00") and state.trek == landed(1).trek
-  expect not press(edit state, "q").contains("Quit without saving?")
+  expect press(edit state, "q") == "quit"
   expect lists(press(edit state, "p"), ["Plan: 14 turns"])
 
   screen = press(edit state, "\r")
@@ -145,10 +115,7 @@ test "r finds the way from a crater to a view of Earth" {
 
 test "no key in the plan shows anything of unmapped ground" {
   set_time_limit(120s)
-  var hilly = plain_with_pit()
-  for y in 0..terrain.rows { hilly.ground.set(Cell { x: 49, y }, 2000) }
-  for x in 0..terrain.columns { hilly.ground.set(Cell { x, y: 1 }, 2000) }
-  var state = on_the_plain(), other = App { trek: Expedition.new(hilly) }
+  var state = on_the_plain(), other = landed_on(plain_with_hills(column: 49, row: 1))
   expect state.trek.chart == other.trek.chart
   expect Body.all.all(body => state.trek.sees(body) and not other.trek.sees(body))
   for key in ("ptescrchdtwsw" + "ce" + "l".repeat(19) + "tsrc" + "k".repeat(19) + "trs").chars {
@@ -210,7 +177,7 @@ test "a save that fails stops her too, and she is told why" {
 test "a transmission at the end of a plan doesn't hide the warning of a low suit" {
   var shaded = plain_with_pit()
   for y in 14..terrain.rows { shaded.ground.set(Cell { x: 32, y }, 2000) }
-  var state = App { trek: Expedition.new(shaded) }
+  var state = landed_on(shaded)
   (rests, is_low) = each((34, false), (35, true))
   screen = press(edit state, "p{" ".repeat(rests)}t\r")
   expect screen.contains("Game saved") and screen.contains("running low") == is_low
@@ -249,14 +216,14 @@ test "what the last entry would have told her takes the place of the hints, unti
   var state = landed(1)
   hints = copy press(edit state, "").lines()[23]
   var screen = press(edit state, "l" + "j".repeat(10) + "pjjj" + " ".repeat(20) + "\r")
-  expect screen.lines()[1].ends_with(" 40%")
+  expect shows(screen, "Day 5, 06:00", 40)
   expect screen.lines()[22..] == [
     "Followed 23 of 23. That's the whole plan.",
     "This is site 3. After drilling you'd have no sure way to sunlight.",
   ]
 
   screen = press(edit state, "u")
-  expect screen.lines()[1].ends_with(" 42%") and hints.starts_with("arrows walk")
+  expect shows(screen, "Day 5, 03:00", 42) and hints.starts_with("arrows walk")
   expect screen.lines()[22..] == ["Took back the last turn.", hints]
 }
 

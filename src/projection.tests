@@ -5,16 +5,16 @@ import ./world
 fn rests(count: Size) -> List<Entry> { List.filled(count, Entry.act(:rest)) }
 
 // On the plain, the Sun is uncertain for the first few days, and the pit is known to be dark.
-fn on_the_plain(entries: [Entry]) -> Projection { Knowledge.of(after([])).project(entries) }
+fn project_on_the_plain(entries: [Entry]) -> Projection { Knowledge.of(after([])).project(entries) }
 
 test "an empty plan ends where she is" {
-  way = on_the_plain([])
+  way = project_on_the_plain([])
   expect way.end() == Waypoint { cell: fixtures.lander, turn: 0, worst: 100, best: 100 }
   expect way.turns() == 0 and way.lowest_charge() == 100 and way.verdict() == :safe
 }
 
 test "the worst case takes an uncertain turn as shadow, and the best as sunlight" {
-  way = on_the_plain([:act(:walk(:west)), :act(:drill), :transmit, :act(:rest)])
+  way = project_on_the_plain([:act(:walk(:west)), :act(:drill), :transmit, :act(:rest)])
   expect way.waypoints.map(point => (point.worst, point.best))
     == [(100, 100), (96, 100), (72, 83), (72, 83), (70, 88)]
   expect way.turns() == 3 and way.lowest_charge() == 70
@@ -22,10 +22,10 @@ test "the worst case takes an uncertain turn as shadow, and the best as sunlight
 
 test "the verdict counts turns and not entries, and sunlight doesn't revive a flat suit" {
   into_pit: List<Entry> = [:transmit, :act(:walk(:east))]
-  expect on_the_plain(into_pit + rests(47)).verdict() == :safe
-  expect on_the_plain(into_pit + rests(48)).verdict() == :flat(49)
+  expect project_on_the_plain(into_pit + rests(47)).verdict() == :safe
+  expect project_on_the_plain(into_pit + rests(48)).verdict() == :flat(49)
 
-  way = on_the_plain(into_pit + rests(48) + [:act(:walk(:west))] + rests(20))
+  way = project_on_the_plain(into_pit + rests(48) + [:act(:walk(:west))] + rests(20))
   expect way.verdict() == :flat(49) and way.end().best == 0 and way.end().worst == 0
 }
 

@@ -3,7 +3,7 @@ import io
 import random
 import system { FakeDisk, FakeLog }
 import ./app { App }
-import ./player { landed, on_the_plain, press, shows }
+import ./player { landed, on_the_plain, press, restarted, shows }
 import ./radio
 import ./save_format
 
@@ -22,8 +22,6 @@ fn banked() -> App {
   expect screen.contains("1 new sample banked") and shows(screen, "Day 3, 15:00", 29)
   state
 }
-
-fn restarted() -> App { App.resume(radio.load("save") else panic("there's no save")) }
 
 fn restart_gives(time: Str, charge: Int) -> Bool {
   var state = restarted()

@@ -1,16 +1,14 @@
 // Reads the screen back as a player would, and compares all that it says with the ground itself.
 // The tests use generated ground, where the Sun and Earth differ and the light changes every turn.
 import system { FakeDisk, FakeLog }
-import extra/term_ui as ui
 import extra/tui { Style }
 import ./app { App }
 import ./expedition { Expedition }
+import ./fixtures
 import ./forecast { Outlook }
+import ./player { landed, play, press, sidebar_column, sidebar_lines, small }
 import ./sky { Body, Turn }
 import ./terrain { Cell, Terrain, cell_at }
-import ./view
-import ./world
-import ./fixtures
 
 with Fs, Disk, FileInfo, FileControl = FakeDisk.new(), Log = FakeLog.new()
 
@@ -18,25 +16,21 @@ with Fs, Disk, FileInfo, FileControl = FakeDisk.new(), Log = FakeLog.new()
 const columns_beside_map = 26
 const rows_below_map = 5
 
-const small = (80, 24)
 const large = (161, 49)  // This shows all the ground, with a margin.
 
-data Screen { rows: List<List<(Char, Style)>> }
+// The screen with its colors, and the text of its sidebar if it's small.
+data Screen { rows: List<List<(Char, Style)>>, sidebar: List<Text> }
 
-fn press(edit state: App, keys: Str, size: (Int, Int) = small) -> Screen {
-  var session = ui.Session.new(size)
-  session.send_keys(keys, uses_alt: false)
-  frame = session.render((edit provider) => with ui.View = edit provider {
-    view.show(edit state, "save")
-  })
-
+fn screen_after(edit state: App, keys: Str, size: (Int, Int) = small) -> Screen {
+  (frame, has_quit) = play(edit state, keys, size)
+  expect not has_quit
   rows = frame.runs().map(runs => {
     var row = runs.flat_map(run => run.text.char_list().map(char => (char, run.style)))
     row.grow_to(size.0, (' ', Style {}))
     row
   })
 
-  Screen { rows }
+  Screen { rows, sidebar: sidebar_lines(frame.text()) }
 }
 
 fn Screen.text(self, row: Size, column: Size, width: Size) -> Text {
@@ -137,7 +131,7 @@ fn Screen.bare_ground(
 
 // She has wandered from the lander, so neither her cell nor the turn is the one she began with.
 fn under_way(seed: u32) -> App {
-  var state = App { trek: Expedition.new(world.generate(seed)) }
+  var state = landed(seed)
   for heading in [terrain.Heading.south, :west] {
     for _ in 0..6 { _ = state.trek.act(:walk(heading)) }
   }
@@ -168,7 +162,7 @@ fn forecast_keys(body: Body, lead: Int) -> Text {
 test "the live map shows the light that falls on each mapped cell now" {
   (seed, size) = each((u32(1), small), (u32(2), large))
   var state = under_way(seed)
-  squares = press(edit state, "", size).bare_ground(state.trek)
+  squares = screen_after(edit state, "", size).bare_ground(state.trek)
   ground = state.trek.world.ground
   for cell, square in squares {
     expect square.shows_light(
@@ -189,7 +183,7 @@ test "the forecast map is for the body and the turn that she asked for" {
   )
   var state = under_way(1), seen = Set<Outlook>()
   cursor = Cell { x: state.trek.position.x + 2, y: state.trek.position.y - 1 }
-  screen = press(edit state, forecast_keys(body, lead) + "llk", size)
+  screen = screen_after(edit state, forecast_keys(body, lead) + "llk", size)
   bounds = Bounds.of(state.trek)
   for cell, square in screen.bare_ground(state.trek, cursor) {
     verdict = bounds.verdict(body, cell, 12 + lead)
@@ -206,10 +200,11 @@ test "the forecast map is for the body and the turn that she asked for" {
 
 test "when the time comes, the live map bears out the forecast map" {
   (body, mark) = each((Body.sun, "."), (:earth, "'"))
-  var state = App { trek: Expedition.new(world.generate(3)) }
-  foretold = press(edit state, forecast_keys(body, 50)).bare_ground(state.trek, state.trek.position)
+  var state = landed(3)
+  foretold =
+    screen_after(edit state, forecast_keys(body, 50)).bare_ground(state.trek, state.trek.position)
   for _ in 0..50 { state.act_by_hand(:rest) }
-  live = press(edit state, "f").bare_ground(state.trek)
+  live = screen_after(edit state, "f").bare_ground(state.trek)
 
   expect foretold.count((_, square) => square.glyphs != "? ") > 200
   for cell, square in foretold {
@@ -219,8 +214,10 @@ test "when the time comes, the live map bears out the forecast map" {
 
 test "a site's marker follows its sample" {
   var state = App { trek: fixtures.with_ice() }
-  expect press(edit state, "").map("@@", fixtures.lander)[Cell { x: 31, y: 20 }].glyphs == "+1"
-  expect press(edit state, "t").map("@@", fixtures.lander)[Cell { x: 31, y: 20 }].glyphs == "=1"
+  expect screen_after(edit state, "").map("@@", fixtures.lander)[Cell { x: 31, y: 20 }].glyphs
+    == "+1"
+  expect screen_after(edit state, "t").map("@@", fixtures.lander)[Cell { x: 31, y: 20 }].glyphs
+    == "=1"
 }
 
 // The strips begin at this column of these rows, on a small screen.
@@ -261,23 +258,20 @@ fn Screen.check_timeline(self, trek: Expedition, cell: Cell, first: Turn) {
   }
 }
 
-// The text of the sidebar's row, on a small screen.
-fn Screen.sidebar(self, row: Size) -> Text { @text(row, 55, 25).trim_end() }
-
 fn clock(turn: Turn) -> Text { "Day {turn / 8 + 1}, {(turn * 3 % 24).zero_pad(2)}:00" }
 
 test "as she walks, the instruments tell of her cell now, and the strips of the turns to come" {
   var state = under_way(1), seen = Set<(Body, Bool)>()
   for key in "hhhhhhhkkkkkkkk".chars {
-    screen = press(edit state, "{key}")
+    screen = screen_after(edit state, "{key}")
     trek = state.trek
-    expect screen.sidebar(0) == "{clock(trek.turn)}  {trek.world.ground.at(trek.position)} m"
-    expect screen.sidebar(1).ends_with(" {trek.charge}%")
+    expect screen.sidebar[0] == "{clock(trek.turn)}  {trek.world.ground.at(trek.position)} m"
+    expect screen.sidebar[1].ends_with(" {trek.charge}%")
     for (row, body) in [(3, Body.sun), (4, Body.earth)] {
       is_in_view = body.is_in_view(trek.world.ground, trek.position, trek.turn)
       seen.add((body, is_in_view))
-      expect screen.sidebar(row).starts_with(strip_row(body).1)
-      expect screen.sidebar(row).ends_with(if is_in_view { "in view" } else { "hidden" })
+      expect screen.sidebar[row].starts_with(strip_row(body).1)
+      expect screen.sidebar[row].ends_with(if is_in_view { "in view" } else { "hidden" })
     }
 
     screen.check_timeline(trek, trek.position, trek.turn + 1)
@@ -292,16 +286,16 @@ test "the forecast's sidebar and strips are for the cell and the turn that she a
   bounds = Bounds.of(state.trek)
   _ = press(edit state, "fhhj")
   for lead in 1..=240 by 9 {
-    screen = press(edit state, if lead == 1 { "" } else { ">." })
-    expect screen.sidebar(0).starts_with("Sun forecast +{lead} turn")
-    expect screen.sidebar(1) == clock(12 + lead)
-    expect screen.sidebar(2) == "3 steps away, {state.trek.world.ground.at(cursor)} m"
+    screen = screen_after(edit state, if lead == 1 { "" } else { ">." })
+    expect screen.sidebar[0].starts_with("Sun forecast +{lead} turn")
+    expect screen.sidebar[1] == clock(12 + lead)
+    expect screen.sidebar[2] == "3 steps away, {state.trek.world.ground.at(cursor)} m"
     for (row, body) in [(3, Body.sun), (4, Body.earth)] {
       verdict = bounds.verdict(body, cursor, 12 + lead)
       seen.add(verdict)
       elevation = body.angles(12 + lead).elevation.to_fixed(1)
-      expect screen.sidebar(row).starts_with(strip_row(body).1)
-      expect screen.sidebar(row).ends_with("{elevation}°  {wording(verdict).1}")
+      expect screen.sidebar[row].starts_with(strip_row(body).1)
+      expect screen.sidebar[row].ends_with("{elevation}°  {wording(verdict).1}")
     }
 
     marked = screen.text(day_row, 0, small.0).find('^') else panic("no turn is marked")
@@ -314,7 +308,7 @@ test "the forecast's sidebar and strips are for the cell and the turn that she a
 test "each step does what the sidebar said, which is the worst case if the light is uncertain" {
   var state = under_way(2), seen = Set<Outlook>()
   for key in "hhhjjjkkkkkkkkkkkk".chars {
-    prices = press(edit state, "{key}").sidebar(2)
+    prices = screen_after(edit state, "{key}").sidebar[2]
     ground = state.trek.world.ground
     var expected = "Step"
     for (arrow, keys) in [("↑", "\x1b[A"), ("→", "\x1b[C"), ("↓", "\x1b[B"), ("←", "\x1b[D")] {
@@ -345,7 +339,7 @@ test "the plan's map, sidebar and strips are for its last cell and turn, and its
   route = [Cell { x: x + 1, y }, Cell { x: x + 2, y }, Cell { x: x + 2, y: y - 1 }]
   end = Cell { x: x + 2, y: y - 2 }
   bounds = Bounds.of(state.trek)
-  for cell, square in press(edit state, "pll     kk{keys}", size)
+  for cell, square in screen_after(edit state, "pll     kk{keys}", size)
       .bare_ground(state.trek, end, route) {
     verdict = bounds.verdict(body, cell, 21)
     seen.add(verdict)
@@ -357,21 +351,22 @@ test "the plan's map, sidebar and strips are for its last cell and turn, and its
   }
 
   expect seen.size == 3
-  screen = press(edit state, "")
-  expect screen.sidebar(0) == "Plan: 9 turns" and screen.sidebar(1) == clock(21)
+  screen = screen_after(edit state, "")
+  expect screen.sidebar[0] == "Plan: 9 turns" and screen.sidebar[1] == clock(21)
   for (row, shown) in [(4, Body.sun), (5, Body.earth)] {
-    expect screen.sidebar(row).starts_with(strip_row(shown).1)
-    expect screen.sidebar(row).ends_with(wording(bounds.verdict(shown, end, 21)).1)
+    expect screen.sidebar[row].starts_with(strip_row(shown).1)
+    expect screen.sidebar[row].ends_with(wording(bounds.verdict(shown, end, 21)).1)
   }
 
-  expect screen.sidebar(10) == "Map: {body.title} forecast"
+  expect screen.sidebar[10] == "Map: {body.title} forecast"
   screen.check_timeline(state.trek, end, 22)
 }
 
 test "the warning under a safe plan has the color of the other warnings" {
   var state = App { trek: fixtures.after([:walk(:east)]) }
-  stranded = press(edit state, "p" + " ".repeat(47))
-  flat = press(edit state, " ")
-  expect stranded.sidebar(7) == "No sure way to sunlight" and flat.sidebar(6) == "Flat by turn 48"
-  expect stranded.rows[7][55].1 == flat.rows[6][55].1 and stranded.rows[6][55].1.color == :green
+  stranded = screen_after(edit state, "p" + " ".repeat(47))
+  flat = screen_after(edit state, " ")
+  expect stranded.sidebar[7] == "No sure way to sunlight" and flat.sidebar[6] == "Flat by turn 48"
+  expect stranded.rows[7][sidebar_column].1 == flat.rows[6][sidebar_column].1
+    and stranded.rows[6][sidebar_column].1.color == :green
 }

@@ -3,10 +3,10 @@ import random
 import system { FakeDisk, FakeLog }
 import ./app { App }
 import ./expedition { Expedition }
-import ./fixtures { plain_with_pit }
+import ./fixtures { plain_with_hills }
 import ./movement { Action }
 import ./planner { Planner }
-import ./player { landed, on_the_plain, press, shows }
+import ./player { landed, landed_on, on_the_plain, press, shows, sidebar_lines }
 import ./sky { Body, Turn }
 import ./suit { Charge }
 import ./terrain { Cell, Heading, Terrain }
@@ -35,14 +35,8 @@ test "d still drills after that warning" {
 
 // The plan's charge, its verdict, and the line under that.
 fn verdict(screen: Str) -> List<Text> {
-  [2, 6, 7].map(
-    row => screen.lines()[row]
-      .pad_end(80)
-      .char_list()[55..]
-      .map(char => "{char}")
-      .join("")
-      .trim_end()
-  )
+  lines = sidebar_lines(screen)
+  [lines[2], lines[6], lines[7]]
 }
 
 test "a safe plan that ends with no sure way to sunlight says so, and is still followed" {
@@ -74,10 +68,8 @@ test "the help says how far a safe plan is safe, and fits" {
 
 test "neither warning shows anything of unmapped ground" {
   set_time_limit(120s)
-  var hilly = plain_with_pit()
-  for y in 0..terrain.rows { hilly.ground.set(Cell { x: 50, y }, 2000) }
-  for x in 0..terrain.columns { hilly.ground.set(Cell { x, y: 1 }, 2000) }
-  var state = on_the_plain(), other = App { trek: Expedition.new(hilly) }, seen = Set<Text>()
+  var state = on_the_plain(), other = landed_on(plain_with_hills(column: 50, row: 1))
+  var seen = Set<Text>()
 
   // She waits in the pit. Beside it the plain is really sunlit, and the hills really shade it.
   for key in ("l" + " ".repeat(46)).chars {

@@ -5,7 +5,7 @@ import ./app { App }
 import ./expedition { Expedition }
 import ./fixtures
 import ./movement { Action }
-import ./player { landed, on_the_plain, press, shows }
+import ./player { landed, on_the_plain, press, restarted, shows }
 import ./radio
 
 with Fs, Disk, FileInfo, FileControl = FakeDisk.new(), Log = FakeLog.new()
@@ -164,7 +164,7 @@ test "quitting doesn't ask once she stands as her save has her" {
 test "a game that has just been resumed has nothing to take back" {
   var first = on_the_plain()
   _ = press(edit first, "kt")
-  var state = App.resume(radio.load("save") else panic("there's no save"))
+  var state = restarted()
   expect is_refused(edit state, "nothing to take back")
 }
 

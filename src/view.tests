@@ -1,23 +1,11 @@
-// A Session runs the view with no terminal.
+// The trek and the forecast as a player meets them, and the keys that work in every view.
 import system { FakeDisk, FakeLog }
-import ./expedition { Expedition }
-import ./fixtures { plain_with_pit }
-import ./world
+import ./fixtures { plain_with_hills, plain_with_pit }
+import ./player { landed, landed_on, on_the_plain, play, press }
 
 with Fs, Disk, FileInfo, FileControl = FakeDisk.new(), Log = FakeLog.new()
 
 const up = "\x1b[A"
-
-// Types the keys, and returns the text on the screen.
-fn press(edit state: App, keys: Str, size: (Int, Int) = (80, 24)) -> Text {
-  var session = ui.Session.new(size)
-  session.send_keys(keys, uses_alt: false)
-  session
-    .render((edit provider) => with ui.View = edit provider { show(edit state, "save") })
-    .text()
-}
-
-fn on_the_plain() -> App { App { trek: Expedition.new(plain_with_pit()) } }
 
 test "arrows and letters both walk" {
   var state = on_the_plain()
@@ -26,7 +14,7 @@ test "arrows and letters both walk" {
 }
 
 test "shadows move while she rests" {
-  var state = App { trek: Expedition.new(world.generate(1)) }
+  var state = landed()
   before = press(edit state, "").lines()[15].first_bytes(54)
   expect press(edit state, " ".repeat(20)).lines()[15].first_bytes(54) != before
   expect state.trek.turn == 20
@@ -72,8 +60,8 @@ test "the forecast looks ahead without moving her or the clock" {
 }
 
 test "the forecast keeps its question under the help, and forgets it once it's closed" {
-  var state = App.begin(1)
-  for keys in ["\rfell>>", "?\r"] {
+  var state = landed()
+  for keys in ["fell>>", "?\r"] {
     screen = press(edit state, keys)
     expect screen.contains("Earth forecast +17 turns") and screen.contains("2 steps away, 1844 m")
   }
@@ -94,9 +82,7 @@ test "the forecast marks what unmapped ground could shade, and has nothing for t
 }
 
 test "the forecast screen is the same whatever the unmapped ground is" {
-  var hilly = plain_with_pit()
-  for y in 0..terrain.rows { hilly.ground.set(terrain.Cell { x: 50, y }, 2000) }
-  var state = on_the_plain(), other = App { trek: Expedition.new(hilly) }
+  var state = on_the_plain(), other = landed_on(plain_with_hills(column: 50))
   expect press(edit state, "") != press(edit other, "")
   for keys in ["f", "lllll", ">>", "e"] {
     expect press(edit state, keys) == press(edit other, keys)
@@ -104,9 +90,7 @@ test "the forecast screen is the same whatever the unmapped ground is" {
 }
 
 test "the price of a step doesn't give away what the forecast can't know" {
-  var hilly = plain_with_pit()
-  for y in 0..terrain.rows { hilly.ground.set(terrain.Cell { x: 49, y }, 2000) }
-  var state = App { trek: Expedition.new(each(hilly, plain_with_pit())) }
+  var state = landed_on(each(plain_with_hills(column: 49), plain_with_pit()))
   expect press(edit state, "fk").contains("2.4°  uncertain")
   expect press(edit state, "f").contains("Step ↑-4? →-4 ↓-4? ←-4?")
 }
@@ -128,8 +112,8 @@ test "after drilling she's sent to find sunlight at 30%, and a view of Earth abo
     (12, 32, "Sample logged. Find a view of Earth, and press t to bank it."),
     (13, 30, "Sample logged. Your suit is running low. Find sunlight!"),
   )
-  var state = App.begin(1)
-  screen = press(edit state, "\rl" + "j".repeat(13) + " ".repeat(rests) + "d")
+  var state = landed()
+  screen = press(edit state, "l" + "j".repeat(13) + " ".repeat(rests) + "d")
   expect state.trek.charge == charge and screen.lines()[22] == advice
 }
 
@@ -151,10 +135,8 @@ test "the whole briefing and the legend fit on a small screen" {
 test "quitting asks first if anything would be lost" {
   (keys, should_quit) =
     each(("q", true), ("hq", false), ("hqy", true), ("hqny", false), ("htq", true))
-  var state = on_the_plain(), session = ui.Session.new((80, 24))
-  session.send_keys(keys)
-  _ = session.render((edit provider) => with ui.View = edit provider { show(edit state, "save") })
-  expect session.has_quit() == should_quit
+  var state = on_the_plain()
+  expect (press(edit state, keys) == "quit") == should_quit
 }
 
 test "after a transmission that failed, nothing is shown as banked or saved" {
@@ -203,9 +185,9 @@ test "any keys can be pressed on a screen of any size" (choices: List<u8>, width
   var state = on_the_plain()
   for choice in choices.first_items(12) {
     key = Char(every_key[choice % every_key.size])
-    screen = press(edit state, "{key}", (width, height % 64))
+    (frame, _) = play(edit state, "{key}", (width, height % 64))
     if width >= 30 and height % 64 >= 8 and state.dialog is none {
-      expect screen.contains(if state.view == :trek { "@@" } else { "[]" })
+      expect frame.text().contains(if state.view == :trek { "@@" } else { "[]" })
     }
   }
 }
