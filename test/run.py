@@ -1,5 +1,6 @@
 #!/usr/bin/env python3
-# Plays the built program, PROGRAM, on a terminal of its own: it saves, quits and resumes.
+# Plays the built program, PROGRAM, on a terminal of its own. Each test has an empty folder, so it
+# can be run alone: name it on the command line.
 import fcntl
 import os
 import pty
@@ -7,10 +8,26 @@ import re
 import select
 import struct
 import subprocess
+import sys
+import tempfile
 import termios
 import time
 
+PROGRAM = os.path.abspath(os.environ["PROGRAM"])
+SAVE = "moon.save"
 REDRAW = "\x0c"  # Ctrl-L, so that the whole screen is sent and not just what changed
+
+# Columns and rows. The large screen shows all the ground at once.
+SMALL = (80, 24)
+LARGE = (300, 100)
+
+# Every game is on seed 1. These steps wait for the briefing, and bank the ice south of the lander.
+BRIEFING = ("", "Press Enter")
+BANK_A_SAMPLE = [
+    BRIEFING,
+    ("\rl" + "j" * 10 + "pjjjdr", "Plan: 10 turns"),
+    ("t\r", "1 new sample banked"),
+]
 
 
 def read(terminal, deadline):
@@ -28,15 +45,16 @@ def words(output):
     return re.sub(rb"(\x1b\[[0-9;?]*[A-Za-z]| )+", b" ", output)
 
 
-def play(columns, rows, steps, quit_keys, file="moon.save"):
+def play(steps, quit_keys, size=SMALL):
     """Types each group of keys and waits for the text beside it, and then quits.
 
     A step that's a function is called instead, while the game stays open.
     """
+    columns, rows = size
     terminal, other_end = pty.openpty()
     fcntl.ioctl(other_end, termios.TIOCSWINSZ, struct.pack("HHHH", rows, columns, 0, 0))
     game = subprocess.Popen(
-        [os.environ["PROGRAM"], "--seed", "1", file],
+        [PROGRAM, "--seed", "1", SAVE],
         stdin=other_end,
         stdout=other_end,
         stderr=other_end,
@@ -69,89 +87,101 @@ def play(columns, rows, steps, quit_keys, file="moon.save"):
         game.kill()
 
 
-# On seed 1 there's ice 19 km east of the lander, and Earth is in view from the crater's rim.
-to_the_rim = "l" * 15 + " " * 6
-play(80, 24, [
-    ("", "Press Enter"),
-    ("\r" + to_the_rim + "llll", "Press d to drill"),
-    ("dt", "No signal"),
-    ("hhhhht", "1 new sample banked"),
-    (" q", "Quit without saving?"),
-], quit_keys="y")
+def test_a_sample_banked_by_hand_is_there_after_a_restart():
+    # There's ice 19 km east of the lander, and Earth is in view from the crater's rim.
+    to_the_rim = "l" * 15 + " " * 6
+    play([
+        BRIEFING,
+        ("\r" + to_the_rim + "llll", "Press d to drill"),
+        ("dt", "No signal"),
+        ("hhhhht", "1 new sample banked"),
+        (" q", "Quit without saving?"),
+    ], quit_keys="y")
+    play([
+        ("", "Banked 1 of 8"),
+        ("t", "0 new samples banked"),
+        ("f" + ">" * 30, "+240 turns"),
+    ], quit_keys="q", size=LARGE)
 
-# This screen is large enough to show all the ground at once.
-play(300, 100, [
-    ("", "Banked 1 of 8"),
-    ("t", "0 new samples banked"),
-    ("f" + ">" * 30, "+240 turns"),
-], quit_keys="q")
 
-# A plan fetches the ice south of the lander, and a restart carries on from its transmission.
-play(80, 24, [
-    ("", "Press Enter"),
-    ("\rl" + "j" * 10 + "pjjjdr", "Plan: 10 turns"),
-    ("t\r", "1 new sample banked"),
-], quit_keys="q", file="plan.save")
-
-# The longest plans are all rests, or all transmissions.
-play(300, 100, [
-    ("", "Day 3, 15:00"),
-    ("p" + "t" * 241, "The plan is full"),
-    ("\r", "Followed 240 of 240"),
-], quit_keys="q", file="plan.save")
-
-play(80, 24, [
-    ("", "Press Enter"),
-    ("\rp" + " " * 241, "The plan is full"),
-    ("\r", "Followed 240 of 240"),
-], quit_keys="qy", file="rests.save")
-
-# The last turn of the longest plan is taken back, and a restart finds only the turns that she kept.
-play(80, 24, [
-    ("", "Press Enter"),
-    ("\rp" + " " * 240 + "\r", "Day 31, 00:00"),
-    ("u", "Took back the last turn"),
-    ("ut", "Game saved"),
-], quit_keys="q", file="back.save")
-
-play(80, 24, [
-    ("", "Day 30, 21:00"),
-    ("u", "nothing to take back"),
-], quit_keys="q", file="back.save")
-
-# The save is deleted, and then replaced by a pipe that nobody writes to, which mustn't freeze `q`.
-bank = [("", "Press Enter"), ("\rl" + "j" * 10 + "pjjjdrt\r", "1 new sample banked")]
-play(80, 24, bank + [
-    lambda: os.remove("gone.save"),
-    ("q", "The file no longer holds your save."),
-    lambda: os.mkfifo("gone.save"),
-    ("nq", "The file no longer holds your save."),
-    lambda: os.remove("gone.save"),
-    ("nt", "Game saved"),
-], quit_keys="q", file="gone.save")
-
-# A second window saves a day later, and the first has to press `t` twice to replace that.
-play(80, 24, bank + [
-    lambda: play(80, 24, [
+def test_a_restart_carries_on_from_a_plan_and_follows_240_transmissions():
+    play(BANK_A_SAMPLE, quit_keys="q")
+    play([
         ("", "Day 3, 15:00"),
-        (" " * 8 + "t", "Game saved"),
-    ], quit_keys="q", file="shared.save"),
-    ("t", "the file holds a different save"),
-    lambda: play(80, 24, [("", "Day 4, 15:00")], quit_keys="q", file="shared.save"),
-    ("t", "Game saved"),
-], quit_keys="q", file="shared.save")
+        ("p" + "t" * 241, "The plan is full"),
+        ("\r", "Followed 240 of 240"),
+    ], quit_keys="q", size=LARGE)
 
-# She is warned of a plan, and of a drilling, that would strand her. Backspace is sent as Ctrl-H.
-play(80, 24, [
-    ("", "Press Enter"),
-    ("\rl" + "j" * 10 + "pjjjd" + " " * 20, "No sure way to sunlight"),
-    ("\x08", "Suit 18%"),
-    ("pjjj" + " " * 20, "After drilling you'd have no sure way to sunlight."),
-], quit_keys="qy", file="stranded.save")
 
-# The way to sunlight is sought after every key of the longest plan, which ends in shadow.
-play(300, 100, [
-    ("", "Press Enter"),
-    ("\rph" + "t" * 239, "240 of 240 entries"),
-    ("s", "no way to certain sunlight"),
-], quit_keys="q", file="stranded.save")
+def test_a_plan_of_240_rests_is_followed():
+    play([
+        BRIEFING,
+        ("\rp" + " " * 241, "The plan is full"),
+        ("\r", "Followed 240 of 240"),
+    ], quit_keys="qy")
+
+
+def test_a_restart_finds_only_the_turns_that_she_kept():
+    play([
+        BRIEFING,
+        ("\rp" + " " * 240 + "\r", "Day 31, 00:00"),
+        ("u", "Took back the last turn"),
+        ("ut", "Game saved"),
+    ], quit_keys="q")
+    play([
+        ("", "Day 30, 21:00"),
+        ("u", "nothing to take back"),
+    ], quit_keys="q")
+
+
+def test_q_asks_if_the_save_is_deleted_and_does_not_wait_on_a_pipe_in_its_place():
+    play(BANK_A_SAMPLE + [
+        lambda: os.remove(SAVE),
+        ("q", "The file no longer holds your save."),
+        lambda: os.mkfifo(SAVE),
+        ("nq", "The file no longer holds your save."),
+        lambda: os.remove(SAVE),
+        ("nt", "Game saved"),
+    ], quit_keys="q")
+
+
+def test_it_takes_a_second_t_to_replace_the_save_of_another_window():
+    play(BANK_A_SAMPLE + [
+        lambda: play([
+            ("", "Day 3, 15:00"),
+            (" " * 8 + "t", "Game saved"),
+        ], quit_keys="q"),
+        ("t", "the file holds a different save"),
+        lambda: play([("", "Day 4, 15:00")], quit_keys="q"),
+        ("t", "Game saved"),
+    ], quit_keys="q")
+
+
+def test_she_is_warned_of_a_plan_and_a_drilling_that_would_strand_her():
+    play([
+        BRIEFING,
+        ("\rl" + "j" * 10 + "pjjjd" + " " * 20, "No sure way to sunlight"),
+        ("\x08", "Suit 18%"),  # Backspace, sent as Ctrl-H
+        ("pjjj" + " " * 20, "After drilling you'd have no sure way to sunlight."),
+    ], quit_keys="qy")
+
+
+def test_the_way_to_sunlight_is_sought_after_every_key_of_a_full_plan_in_shadow():
+    play([
+        BRIEFING,
+        ("\rph" + "t" * 239, "240 of 240 entries"),
+        ("s", "no way to certain sunlight"),
+    ], quit_keys="q", size=LARGE)
+
+
+def main():
+    home = os.getcwd()
+    for name in sys.argv[1:] or [name for name in globals() if name.startswith("test_")]:
+        print(name)
+        with tempfile.TemporaryDirectory(dir=home) as folder:
+            os.chdir(folder)
+            globals()[name]()
+            os.chdir(home)
+
+
+main()
