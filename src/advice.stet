@@ -2,8 +2,8 @@
 import ./expedition { Expedition }
 import ./movement { Action }
 import ./projection { Knowledge }
-import ./shortcut
 import ./suit { low_charge }
+import ./sure_way
 
 // `trek` is as the action has left it, with no rescue. This is empty if there's nothing to say.
 pub fn after_turn(trek: Expedition, action: Action) -> Text {
@@ -33,15 +33,14 @@ fn after_drilling(trek: Expedition) -> Str {
 fn on_drilling(known: Knowledge) -> Str {
   // She's told to drill only if that leaves her a sure way to sunlight.
   claim if result == "Press d to drill." {
-    known.after(known.start, :act(:drill)) is some(end)
-      and shortcut.is_sure_from(known, end, :sun, end.worst)
+    known.after(known.start, :act(:drill)) is some(end) and sure_way.exists_to_sunlight(known, end)
   }
 
   if known.start.worst <= low_charge {
     return "Your suit is running low, and drilling may leave it flat."
   }
 
-  if shortcut.has_way_to_sunlight(known, known.project([:act(:drill)]).end()) {
+  if sure_way.remains_after_drilling(known) {
     "Press d to drill."
   } else {
     "After drilling you'd have no sure way to sunlight."

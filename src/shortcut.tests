@@ -1,8 +1,8 @@
 import random
 import ./expedition { Expedition }
 import ./fixtures { after }
-import ./projection { Entry }
-import ./terrain { Heading }
+import ./projection { Entry, Waypoint }
+import ./terrain { Cell, Heading }
 import ./world
 
 // A slow search from the ticket's words, which keeps every charge that she could have in each cell.
@@ -35,7 +35,8 @@ test "a shortcut is as short as any, and then leaves as much charge as any" {
   for _ in 0..30 {
     // She wanders off in two directions, and lingers.
     var draft = Plan()
-    for action in [moves[1 + rng.below(4)], moves[1 + rng.below(4)], :rest] {
+    (first, second) = (Heading.all[rng.below(4)], Heading.all[rng.below(4)])
+    for action in [Action.walk(first), :walk(second), :rest] {
       for _ in 0..rng.below(if action == :rest { 60 } else { 14 }) {
         draft.add(known, :act(action)) catch _ { break }
       }

@@ -8,10 +8,10 @@ import ./legend
 import ./palette
 import ./plan
 import ./projection { Knowledge, Projection, Verdict }
-import ./shortcut
 import ./sky { Body, Turn, hours_per_turn, turns_per_day }
 import ./step_price { Price }
 import ./suit { full_charge, low_charge }
+import ./sure_way
 import ./terrain { Cell, Heading }
 
 const gauge_width = 12
@@ -71,8 +71,7 @@ pub fn show_plan(known: Knowledge, way: Projection, mapped_body: Body) {
   }
 
   // "Safe" comes with a warning unless the plan ends with a sure way to sunlight.
-  claim if way.verdict() == :safe
-      and not shortcut.is_sure_from(known, way.end(), :sun, way.end().worst) {
+  claim if way.verdict() == :safe and not sure_way.exists_to_sunlight(known, way.end()) {
     ui.label("No sure way to sunlight") called
   }
 
@@ -87,9 +86,8 @@ pub fn show_plan(known: Knowledge, way: Projection, mapped_body: Body) {
     show_body(body, end.turn, known.outlook(body, end.cell, end.turn))
   }
 
-  verdict = way.verdict()
-  show_verdict(verdict)
-  is_stranded = verdict == :safe and not shortcut.has_way_to_sunlight(known, end)
+  show_verdict(way.verdict())
+  is_stranded = sure_way.is_lost_by_safe_plan(known, way)
   ui.label(if is_stranded { "No sure way to sunlight" } else { "" }, style: palette.alarm)
   ui.label("{way.waypoints.size - 1} of {plan.max_entries} entries", style: palette.muted)
   ui.label("")
