@@ -21,7 +21,7 @@ pub fn finish(edit trek: Expedition, routes: [Route]) {
 
     // If she already has this sample, she can send it from the lander.
     proof sight.summit_sees_all(trek.world.ground, trek.position, Body.earth.direction(trek.turn))
-    if trek.samples[site] == :in_ground { follow(edit trek, way, site) }
+    if trek.samples[site] == :in_ground { take_route(edit trek, way, site) }
     _ = trek.bank()
   }
 }
@@ -66,7 +66,7 @@ fn wait_for_new_month(edit trek: Expedition) {
 }
 
 // The sky repeats, so a route that works in the first month works in any.
-fn follow(edit trek: Expedition, way: Route, site: Size) {
+fn take_route(edit trek: Expedition, way: Route, site: Size) {
   proved require site < trek.samples.size and trek.samples[site] == :in_ground
   proved require trek.world.is_laid_out_well()
   proved require way.fetches(trek.world.ground, trek.position, trek.world.sites[site].cell)

@@ -14,6 +14,6 @@ test "wherever she has got to, the expedition can be finished" (seed: u32, blund
     }
   }
 
-  finish(edit trek, trek.world.plan_routes() else panic("a site is out of reach"))
+  finish(edit trek, trek.world.find_routes() else panic("a site is out of reach"))
   expect trek.count(:banked) == 8
 }

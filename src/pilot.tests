@@ -1,7 +1,7 @@
 // A player who knows all the ground, to show that generated worlds can be won.
 import ./expedition { Expedition }
 import ./movement { Action }
-import ./planner { Planner }
+import ./route_search { RouteSearch }
 import ./sky { Body, Turn, turns_per_month }
 import ./suit { Charge }
 import ./terrain { Cell, Heading, cell_count, cells }
@@ -14,7 +14,7 @@ type Reach { charge: Charge, previous: Size, action: Action }
 type States = List<Reach?>
 
 // The quickest way to drill at `site` and then have Earth in view, with a charge of `reserve`.
-fn plan(trek: Expedition, site: Cell, reserve: Charge) -> List<Action>? {
+fn quickest_fetch(trek: Expedition, site: Cell, reserve: Charge) -> List<Action>? {
   var first: States = List.filled(2 * cell_count, none)
   first[trek.position.index()] = Reach { charge: trek.charge, previous: 0, action: :rest }
   var history: List<States> = [first]
@@ -74,7 +74,7 @@ fn retrace(history: [States], goal: Size) -> List<Action> {
 
 // Plays by the real rules, and returns whether the site's sample was banked with no rescue.
 fn fetch(edit trek: Expedition, site: Size, reserve: Charge) -> Bool {
-  for action in plan(trek, trek.world.sites[site].cell, reserve) else [] {
+  for action in quickest_fetch(trek, trek.world.sites[site].cell, reserve) else [] {
     if trek.act(action) == :rescued { return false }
   }
 
@@ -105,13 +105,14 @@ test "a whole expedition can be finished with no rescue" {
   expect trek.is_complete() and trek.rescues == 0
 }
 
-test "the program's planner finds routes that pass, and are as quick as the pilot's" {
+test "the inspection's search finds routes that pass, and are as quick as the pilot's" {
   set_time_limit(120s)
   place = world.generate(each(4, 5))
-  var search = Planner.new(place.ground, place.lander)
+  var search = RouteSearch.new(place.ground, place.lander)
   for site in place.sites {
     found = search.route_to(site.cell) else panic("there's no route")
     expect found.fetches(place.ground, place.lander, site.cell)
-    expect plan(Expedition.new(place), site.cell, reserve: 1)?.size == found.stops.size - 1
+    expect quickest_fetch(Expedition.new(place), site.cell, reserve: 1)?.size
+      == found.stops.size - 1
   }
 }

@@ -129,19 +129,19 @@ pub fn Projection.verdict(self) -> Verdict {
   :safe
 }
 
-spec data Standing { cell: Cell, turn: Int, charge: Int }
+spec data RealState { cell: Cell, turn: Int, charge: Int }
 
 // How the first `count` entries would really leave her, in the numbers of NOTES.md. A suit that has
 // run flat counts as staying so.
-spec fn really(ground: Terrain, start: Waypoint, entries: [Entry], count: Int) -> Standing {
+spec fn really(ground: Terrain, start: Waypoint, entries: [Entry], count: Int) -> RealState {
   if not 0 < count <= entries.size {
-    return Standing { cell: start.cell, turn: start.turn, charge: start.worst }
+    return RealState { cell: start.cell, turn: start.turn, charge: start.worst }
   }
 
   before = really(ground, start, entries, count - 1)
   :act(action) = entries[count - 1] else return before
   charge = before.charge + charge_gain(ground, before.cell, before.turn, action)
-  Standing {
+  RealState {
     cell: destination(before.cell, action) else before.cell,
     turn: before.turn + 1,
     charge: if before.charge == 0 { 0 } else { max(min(charge, 100), 0) },

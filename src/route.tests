@@ -1,5 +1,5 @@
 import ./fixtures { lander, plain_with_pit }
-import ./planner { Planner }
+import ./route_search { RouteSearch }
 
 const pit = Cell { x: 31, y: 20 }
 
@@ -34,14 +34,14 @@ test "a route passes only if the rules allow all of it" {
   expect not tried.fetches(ground, lander, pit)
 }
 
-test "the planner finds a way into a pit, but none into a basin that's too wide to cross" {
+test "the inspection's search finds a way into a pit, but none into a basin that's too wide to cross" {
   var ground = Terrain.level(2000)
   (floor, radius) = (Cell { x: 15, y: 20 }, each(0, 14))
   for cell in terrain.cells {
     if cell.distance(floor) <= F64(radius) { ground.set(cell, 0) }
   }
 
-  var search = Planner.new(ground, lander)
+  var search = RouteSearch.new(ground, lander)
   match search.route_to(floor) {
     some(found) => expect radius == 0 and found.fetches(ground, lander, floor)
     none => expect radius == 14

@@ -226,7 +226,7 @@ test "whatever happens to the file, q says so exactly when it no longer holds he
   expect seen.size == 4
 }
 
-// What the ticket says that t should do, and why.
+// What t should answer, for each thing that it may find.
 table Answer  | words: Str {
   no_signal   | "No signal"
   missing     | "Game saved"

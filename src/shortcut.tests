@@ -5,7 +5,7 @@ import ./projection { Entry, Waypoint }
 import ./terrain { Cell, Heading }
 import ./world
 
-// A slow search from the ticket's words, which keeps every charge that she could have in each cell.
+// A slow model of the search, which keeps every charge that she could have in each cell.
 // Returns the fewest turns, and the highest worst case after that many.
 fn model(known: Knowledge, from: Waypoint, body: Body, room: Size) -> (Int, Int)? {
   var points = [from].filter(point => point.worst > 0)

@@ -29,7 +29,7 @@ pub fn show_trek(trek: Expedition, known: Knowledge) {
   show_charge(trek)
   ui.styled_text(
     [Run { text: "Step ", style: palette.muted }]
-      + Heading.all.map(heading => step_cost(known, heading))
+      + Heading.all.map(heading => price_label(known, heading))
   )
   for body in Body.all {
     show_body(body, trek.turn, if trek.sees(body) { :clear } else { :blocked })
@@ -121,7 +121,7 @@ fn show_charge(trek: Expedition) {
 
 // What a step would do to her charge. "!!" marks one that would leave her suit flat, and "?" a
 // price that's the worst case. A step that has no price is left blank.
-fn step_cost(known: Knowledge, heading: Heading) -> Run {
+fn price_label(known: Knowledge, heading: Heading) -> Run {
   (figure, style) = match step_price.estimate(known, heading) {
     some(price) => price_figure(price, known.start.worst)
     none => ("  ", palette.muted)

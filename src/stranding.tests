@@ -5,7 +5,7 @@ import ./app { App }
 import ./expedition { Expedition }
 import ./fixtures { plain_with_hills }
 import ./movement { Action }
-import ./planner { Planner }
+import ./route_search { RouteSearch }
 import ./player { landed, landed_on, on_the_plain, press, shows, sidebar_lines }
 import ./sky { Body, Turn }
 import ./suit { Charge }
@@ -119,7 +119,7 @@ fn can_reach_sunlight(trek: Expedition, first: [Action]) -> Bool {
 }
 
 // She has come to the site by the quickest route.
-fn arrived_at(start: Expedition, edit search: Planner, site: Cell) -> App {
+fn arrived_at(start: Expedition, edit search: RouteSearch, site: Cell) -> App {
   var state = App { trek: start }
   route = search.route_to(site) else panic("there's no route")
   for stop in route.stops[1..route.drilling_turn] { state.act_by_hand(stop.action) }
@@ -129,7 +129,7 @@ fn arrived_at(start: Expedition, edit search: Planner, site: Cell) -> App {
 test "at any site and charge, she's told to drill exactly when she could then reach sunlight" {
   set_time_limit(120s)
   start = Expedition.new(world.generate(each(1, 2, 3)))
-  var search = Planner.new(start.world.ground, start.world.lander), seen = Set<Text>()
+  var search = RouteSearch.new(start.world.ground, start.world.lander), seen = Set<Text>()
   for site in start.world.sites {
     var state = arrived_at(start, edit search, site.cell)
     for _ in 0..40 {

@@ -183,7 +183,7 @@ table action_for(key: Char) -> Action? {
   else => none
 }
 
-// Plays the ticket's rules on whole copies of the game, so a turn that's taken back never happened.
+// A model of `u`, which keeps whole copies of the game, so a turn that's taken back never happened.
 data Model { trek: Expedition, saved: Expedition, before_last_turn: Expedition? = none }
 
 fn Model.press(edit self, key: Char) {

@@ -1,7 +1,7 @@
 // What stays the same throughout an expedition: the ground, the lander and the sample sites.
 import random { Rng }
 import ./landscape { Landscape }
-import ./planner { Planner }
+import ./route_search { RouteSearch }
 import ./route { Route }
 import ./sight
 import ./sky { Body, Turn, turns_per_month }
@@ -55,13 +55,13 @@ pub fn World.passes_inspection(self) -> Bool {
 
   @is_laid_out_well()
     and @sites.all(site => site.material != :ice or is_always_dark(@ground, site.cell))
-    and @plan_routes() is some(routes)
+    and @find_routes() is some(routes)
     and @is_covered_by(routes)
 }
 
 // Returns a route for each site, or none if one is out of reach.
-pub fn World.plan_routes(self) -> List<Route>? {
-  var search = Planner.new(@ground, @lander), routes = List<Route>()
+pub fn World.find_routes(self) -> List<Route>? {
+  var search = RouteSearch.new(@ground, @lander), routes = List<Route>()
   for site in @sites { routes.push(try search.route_to(site.cell)) }
   routes
 }

@@ -1,5 +1,6 @@
-// Searches for the quickest route to each site. Nothing is proved of the search, so whatever it
-// finds is put to `Route.fetches`.
+// Searches the true ground for the quickest route to each site, for the world's inspection. Nothing
+// that she's shown may come from here. Nothing is proved of the search, so whatever it finds is put
+// to `Route.fetches`.
 import ./movement { Action }
 import ./route { Route, Stop, max_stops }
 import ./sky { Body, Turn }
@@ -13,14 +14,14 @@ type Reach { stop: Stop, previous: Size }
 type History = List<List<Reach>>
 
 // The way out is the same search for every site, so it's kept from one to the next.
-pub type Planner { ground: read Terrain, outward: History }
+pub type RouteSearch { ground: read Terrain, outward: History }
 
-pub fn Planner.new(ground: Terrain, lander: Cell) -> Planner {
+pub fn RouteSearch.new(ground: Terrain, lander: Cell) -> RouteSearch {
   start = Reach { stop: Stop { action: :rest, cell: lander, charge: full_charge }, previous: 0 }
-  Planner { ground, outward: [[start]] }
+  RouteSearch { ground, outward: [[start]] }
 }
 
-pub fn Planner.route_to(edit self, site: Cell) -> Route? {
+pub fn RouteSearch.route_to(edit self, site: Cell) -> Route? {
   var carrying: History = [[]]
   for turn in 1..max_stops {
     if turn == @outward.size {
@@ -40,7 +41,7 @@ pub fn Planner.route_to(edit self, site: Cell) -> Route? {
   none
 }
 
-fn Planner.retrace(self, carrying: History, last: Size) -> Route {
+fn RouteSearch.retrace(self, carrying: History, last: Size) -> Route {
   var stops = List<Stop>(), drilling_turn = 0, index = last
   for turn in reverse 0..carrying.size {
     reach = if turn < drilling_turn { @outward[turn][index] } else { carrying[turn][index] }
