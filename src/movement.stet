@@ -35,7 +35,7 @@ pub fn prospect(
   Prospect { position, charge: suit.after_turn(charge, effort, is_sunlit) }
 }
 
-// The next two say what an action does in the numbers of NOTES.md. They share no constant or table
+// The next two say what an action does in the numbers of README.md. They share no constant or table
 // with the code, so that a slip in one of those breaks a claim.
 
 // This is none if she would leave the survey area.

@@ -131,8 +131,8 @@ pub fn Projection.verdict(self) -> Verdict {
 
 spec data RealState { cell: Cell, turn: Int, charge: Int }
 
-// How the first `count` entries would really leave her, in the numbers of NOTES.md. A suit that has
-// run flat counts as staying so.
+// How the first `count` entries would really leave her, in the numbers of README.md. A suit that
+// has run flat counts as staying so.
 spec fn really(ground: Terrain, start: Waypoint, entries: [Entry], count: Int) -> RealState {
   if not 0 < count <= entries.size {
     return RealState { cell: start.cell, turn: start.turn, charge: start.worst }
