@@ -13,8 +13,8 @@
    sunlight.
 7. A plan, its shortcuts, its refusals and those warnings give away nothing about ground that I haven't
    mapped.
-8. A turn that I've taken back has cost me no time and no charge, and gained me none. Taking it again
-   leaves me just as taking it once did.
+8. Taking a turn back restores just the time and the charge that I had before it, so the turn has cost
+   me neither. Taking it again leaves me just as taking it once did.
 9. A transmission banks exactly the samples that I've logged, once each. One that fails banks nothing
    in my game, though a failing disk may still have taken it.
 10. My game is saved only with Earth in view, and a sample that I've banked is never lost.
@@ -42,7 +42,7 @@ These are the ones that neither SPEC.md nor README.md gives.
   Above that, on such a site, she's told to drill if a plan of just `d` would end with a sure way to sunlight.
 - A rescue neither saves nor takes her back to her save.
 - A refused action, the forecast, the help, drafting, and a transmission that fails or banks nothing aren't
-  turns. They keep the plan, and `u` still takes back the turn before them.
+  turns. They don't discard the plan, and `u` still takes back the turn before them.
 - A game that has just been opened has no turn to take back. Whenever `u` is refused, it says why.
 
 ### Plans
